@@ -1,0 +1,19 @@
+# Notes
+
+## Open questions about the spec
+- **Where is the notes section in a dump?** The spec doesn't give the team's format, and this program doesn't guess at one. The whole file is taken as the section, unless `--offset` and `--length` say where it is.
+- **How wide are a note's type and length, and in what byte order?** Each is taken to be 32 bits, little-endian, with the type first. The length counts the payload without its padding.
+- **Is a section that ends inside a header truncated?** It's taken to be, at that header's offset.
+- **Is a last note that lacks only its padding truncated?** It's taken to be whole, since its declared length doesn't run past the end.
+
+## Rules that must always hold
+1. For any dump and note type, the index gives me the same notes in the same order as the walk.
+2. I get every note of my type that comes before the first truncated note, and no other.
+3. Both lookups stop at the first note whose declared length runs past the end of the section, and both tell me its offset.
+4. No payload that I'm given extends beyond the section.
+5. I'm only shown a timing for inputs on which the walk and the index agreed.
+6. When the difference between them can't be told from noise, I'm told so, and no speedup is claimed.
+
+## Other rules
+- Padding may hold any bytes.
+- Type 0 and an empty payload are ordinary, so a run of zeros is a run of notes and doesn't end the section.
