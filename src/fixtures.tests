@@ -1,0 +1,49 @@
+// Builds sections for tests, and works out what a lookup should find in them. It follows the format
+// by itself, and reads no section, so it can't share a mistake with the program.
+import ./notes { Found, Note }
+
+pub fn header(note_type: u32, length: u32) -> List<u8> {
+  var bytes = List<u8>()
+  bytes.put_le32(note_type)
+  bytes.put_le32(length)
+  bytes
+}
+
+// The padding isn't zero, so that it shows if it's taken for part of a payload.
+pub fn note(note_type: u32, payload: [u8]) -> List<u8> {
+  var bytes = header(note_type, u32(payload.size))
+  bytes.extend(payload)
+  while bytes.size % 4 != 0 { bytes.push(0xee) }
+  bytes
+}
+
+// There are few types, so that generated notes often share one.
+pub table Kind | note_type: u32 {
+  zero         | 0
+  one          | 1
+  swapped_one  | 0x0100_0000
+  largest      | 0xffff_ffff
+}
+
+// A section that's written from these notes, and then loses some bytes from its end.
+pub data Plan { notes: List<(Kind, List<u8>)>, bytes_lost: u8 }
+
+pub fn Plan.section(self) -> List<u8> {
+  var bytes = List<u8>()
+  for (kind, payload) in @notes { bytes.append(note(kind.note_type, payload)) }
+  bytes.truncate(max(bytes.size - @bytes_lost, 0))
+  bytes
+}
+
+pub fn Plan.expected(self, wanted: Kind) -> Found {
+  size = @section().size
+  var found = Found { notes: [], truncated_at: none }, offset = 0
+  for (kind, payload) in @notes {
+    is_whole = offset + 8 + payload.size <= size
+    if is_whole and kind == wanted { found.notes.push(Note { offset, length: u32(payload.size) }) }
+    if not is_whole and offset < size { found.truncated_at = offset }
+    offset += note(kind.note_type, payload).size
+  }
+
+  found
+}

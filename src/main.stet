@@ -1,0 +1,47 @@
+// The notes command: its arguments, its output and its exit codes.
+import cli
+import io
+import ./arguments { NoteType }
+import ./listing
+import ./notes
+
+const exit_truncated: u8 = 1
+const exit_bad_input: u8 = 2
+const exit_output_lost: u8 = 3
+
+// Looks up notes in the notes section of a crash dump.
+type Command =
+  | lookup(dump: cli.File, types: NoteTypes)  // print the notes of each type
+
+Command is cli.Cli
+
+type NoteTypes = List<NoteType> where it.size > 0
+
+fn lookup(dump: Path, types: [NoteType]) -> u8 {
+  section = io.read(dump) catch e { return io.report(exit_bad_input, "notes: {e}") }
+
+  var truncated_at: Size? = none
+  io.with_stdout(
+    add => for wanted in types {
+      found = notes.walk(section, wanted.number)
+      listing.write_notes(section, wanted.number, found.notes, add)
+      truncated_at = found.truncated_at
+    }
+  )
+
+  offset = truncated_at else return 0
+  io.report(exit_truncated, "notes: the note at offset {offset} runs past the end of the section")
+}
+
+fn run(command: Command) -> u8 {
+  match command {
+    :lookup(dump, types) => lookup(dump.path(), types)
+  }
+}
+
+fn main() -> u8 {
+  command = cli.read<Command>("notes") catch e { return cli.report(e) }
+  run(command) catch e {
+    io.report(exit_output_lost, "notes: the output is incomplete: {e}")
+  }
+}
