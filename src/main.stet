@@ -2,6 +2,7 @@
 import cli
 import io
 import ./arguments { NoteType }
+import ./index { Index }
 import ./listing
 import ./notes
 
@@ -11,19 +12,25 @@ const exit_output_lost: u8 = 3
 
 // Looks up notes in the notes section of a crash dump.
 type Command =
-  | lookup(dump: cli.File, types: NoteTypes)  // print the notes of each type
+  | lookup(dump: cli.File, types: NoteTypes, Lookup)  // print the notes of each type
+
+data Lookup {
+  walk: Bool,  // walk every note for each type, and build no index
+}
 
 Command is cli.Cli
+Lookup is cli.Cli
 
 type NoteTypes = List<NoteType> where it.size > 0
 
-fn lookup(dump: Path, types: [NoteType]) -> u8 {
+fn lookup(dump: Path, types: [NoteType], options: Lookup) -> u8 {
   section = io.read(dump) catch e { return io.report(exit_bad_input, "notes: {e}") }
+  index: Index? = if options.walk { none } else { Index(section) }
 
   var truncated_at: Size? = none
   io.with_stdout(
     add => for wanted in types {
-      found = notes.walk(section, wanted.number)
+      found = index?.lookup(wanted.number) else notes.walk(section, wanted.number)
       listing.write_notes(section, wanted.number, found.notes, add)
       truncated_at = found.truncated_at
     }
@@ -35,7 +42,7 @@ fn lookup(dump: Path, types: [NoteType]) -> u8 {
 
 fn run(command: Command) -> u8 {
   match command {
-    :lookup(dump, types) => lookup(dump.path(), types)
+    :lookup(dump, types, options) => lookup(dump.path(), types, options)
   }
 }
 

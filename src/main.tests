@@ -16,17 +16,19 @@ const ones =
   "type=1 offset=0 length=3 payload=616263\ntype=1 offset=20 length=5 payload=68656c6c6f\n"
 
 test "lookup prints the notes of each type, in the order that the types were given" with scenarios {
+  lookup = each("lookup", "lookup --walk")
   with_dumps(() => {
-    expect run_command("lookup whole 0x10 5 1")
+    expect run_command("{lookup} whole 0x10 5 1")
       == CommandResult { stdout: "type=16 offset=12 length=0 payload=\n{ones}" }
-    expect run_command("lookup whole 5") == CommandResult {}
+    expect run_command("{lookup} whole 5") == CommandResult {}
   })
 }
 
 test "lookup prints the notes before a truncated one, and reports its offset" with scenarios {
+  lookup = each("lookup", "lookup --walk")
   with_dumps(() => {
     stderr = "notes: the note at offset 36 runs past the end of the section\n"
-    expect run_command("lookup cut 1 2") == CommandResult { exit_code: 1, stdout: ones, stderr }
+    expect run_command("{lookup} cut 1 2") == CommandResult { exit_code: 1, stdout: ones, stderr }
   })
 }
 

@@ -1,0 +1,23 @@
+// An index of a section's notes by type. It takes one pass to build, and then a lookup skips every
+// note of another type.
+import ./notes { Found, Note, header_at, stride }
+
+pub type Index {
+  by_type: Map<u32, List<Note>>,  // Each list is in the section's order.
+  pub readonly truncated_at: Size?,
+}
+
+pub fn Index.new(section: [u8]) -> Index {
+  var by_type = Map<u32, List<Note>>(), offset: Size = 0
+  while offset < section.size {
+    header = header_at(section, offset) else return Index { by_type, truncated_at: offset }
+    by_type.get_or_insert(header.note_type, []).push(Note { offset, length: header.length })
+    offset += stride(header.length)
+  }
+
+  Index { by_type, truncated_at: none }
+}
+
+pub fn Index.lookup(self, wanted: u32) -> Found {
+  Found { notes: @by_type.get(wanted) else [], truncated_at: @truncated_at }
+}
