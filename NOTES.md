@@ -17,3 +17,5 @@
 ## Other rules
 - Padding may hold any bytes.
 - Type 0 and an empty payload are ordinary, so a run of zeros is a run of notes and doesn't end the section.
+- A section that `--offset` and `--length` put partly outside the dump is refused, and isn't shortened to fit.
+- A dump may come through a pipe, but then all of it is the section.

@@ -1,4 +1,5 @@
 // Numbers as they're written on the command line.
+import settings
 
 pub data NoteType { number: u32 }
 
@@ -12,6 +13,21 @@ pub NoteType is FromText {
   fn read(text: Str) -> NoteType? { NoteType { number: try u32.of(try parse_number(text)) } }
 }
 
+pub data ByteCount { bytes: Size }
+
+ByteCount is Shown {
+  fn text(self) -> Text { "{@bytes}" }
+}
+
+pub ByteCount is FromText {
+  misfit = "must be a number of bytes, such as 4096, 0x1000 or 64M"
+
+  fn read(text: Str) -> ByteCount? {
+    bytes = try (parse_number(text) else settings.SizeBase.binary.parse_size(text))
+    ByteCount { bytes: try Size.of(bytes) }
+  }
+}
+
 // Reads a decimal number, or a hexadecimal one after 0x.
 fn parse_number(text: Str) -> Int? {
   if text.strip_prefix("0x") is some(digits) { return digits.parse_digits(16) }
@@ -22,4 +38,9 @@ test "a type is decimal or hexadecimal, and fits in 32 bits" {
   expect NoteType.read("10") == NoteType { number: 10 }
   expect NoteType.read("0xffffFFFF") == NoteType { number: 0xffff_ffff }
   expect NoteType.read(each("", "0x", "-1", "ff", "4294967296", "0x100000000")) is none
+}
+
+test "a number of bytes may be hexadecimal, or have a unit" {
+  expect ByteCount.read(each("4096", "0x1000", "4K", "4KiB")) == ByteCount { bytes: 4096 }
+  expect ByteCount.read(each("", "-1", "0.5", "0x1K", "9223372036854775807")) is none
 }

@@ -1,7 +1,8 @@
 // The notes command: its arguments, its output and its exit codes.
 import cli
 import io
-import ./arguments { NoteType }
+import ./arguments { ByteCount, NoteType }
+import ./dump { Extent, read_section }
 import ./index { Index }
 import ./listing
 import ./notes
@@ -15,6 +16,8 @@ type Command =
   | lookup(dump: cli.File, types: NoteTypes, Lookup)  // print the notes of each type
 
 data Lookup {
+  offset: ByteCount = ByteCount { bytes: 0 },  // where the notes section starts in the dump
+  length: ByteCount?,  // how long the section is, if it ends before the dump does
   walk: Bool,  // walk every note for each type, and build no index
 }
 
@@ -23,18 +26,19 @@ Lookup is cli.Cli
 
 type NoteTypes = List<NoteType> where it.size > 0
 
-fn lookup(dump: Path, types: [NoteType], options: Lookup) -> u8 {
-  section = io.read(dump) catch e { return io.report(exit_bad_input, "notes: {e}") }
+fn lookup(path: Path, types: [NoteType], options: Lookup) -> u8 {
+  extent = Extent { offset: options.offset.bytes, length: options.length?.bytes }
+  section = read_section(path, extent) catch e { return io.report(exit_bad_input, "notes: {e}") }
   index: Index? = if options.walk { none } else { Index(section) }
 
   var truncated_at: Size? = none
-  io.with_stdout(
-    add => for wanted in types {
+  io.with_stdout(add => {
+    for wanted in types {
       found = index?.lookup(wanted.number) else notes.walk(section, wanted.number)
       listing.write_notes(section, wanted.number, found.notes, add)
       truncated_at = found.truncated_at
     }
-  )
+  })
 
   offset = truncated_at else return 0
   io.report(exit_truncated, "notes: the note at offset {offset} runs past the end of the section")
@@ -42,7 +46,7 @@ fn lookup(dump: Path, types: [NoteType], options: Lookup) -> u8 {
 
 fn run(command: Command) -> u8 {
   match command {
-    :lookup(dump, types, options) => lookup(dump.path(), types, options)
+    :lookup(file, types, options) => lookup(file.path(), types, options)
   }
 }
 

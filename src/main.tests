@@ -40,6 +40,31 @@ test "lookup prints all of a long payload" with scenarios {
   })
 }
 
+test "--offset and --length say where the section is, and nothing beyond it is read"
+    with scenarios {
+  with_dumps(() => {
+    write_file("inside", concat(["xyz", note(1, "abc"), note(1, "secret")]))
+    stdout = "type=1 offset=0 length=3 payload=616263\n"
+    expect run_command("lookup inside 1 --offset 3 --length 12") == CommandResult { stdout }
+
+    stderr = "notes: the note at offset 12 runs past the end of the section\n"
+    expect run_command("lookup inside 1 --offset 3 --length 25")
+      == CommandResult { exit_code: 1, stdout, stderr }
+
+    expect run_command("lookup inside 1 --offset 15").stdout
+      == "type=1 offset=0 length=6 payload=736563726574\n"
+    expect run_command("lookup inside 1 --offset 31") == CommandResult {}
+  })
+}
+
+test "a section that doesn't fit in the dump is refused" with scenarios {
+  extent = each("--offset 37", "--length 37", "--offset 1 --length 36", "--length 1000T")
+  with_dumps(() => {
+    stderr = "notes: \"whole\": the section doesn't fit in the dump's 36 bytes\n"
+    expect run_command("lookup whole 1 {extent}") == CommandResult { exit_code: 2, stderr }
+  })
+}
+
 test "lookup refuses a missing dump, and a bad or missing type" with scenarios {
   with_dumps(() => {
     expect run_command("lookup x 1")

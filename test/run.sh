@@ -27,6 +27,11 @@ cat whole whole | head -c 22 > cut
 expect_exit 1 "$PROGRAM" lookup cut 1
 expect_text err 'offset 12 runs past the end'
 
+# A dump can come through a pipe, but only as a whole.
+expect_exit 0 sh -c 'cat whole | "$PROGRAM" lookup /dev/stdin 1'
+expect_text out 'payload=616263'
+expect_exit 2 sh -c 'cat whole | "$PROGRAM" lookup /dev/stdin 1 --length 12'
+
 expect_exit 2 "$PROGRAM" lookup missing 1
 expect_text err 'no such file or folder'
 
