@@ -19,3 +19,4 @@
 - Type 0 and an empty payload are ordinary, so a run of zeros is a run of notes and doesn't end the section.
 - A section that `--offset` and `--length` put partly outside the dump is refused, and isn't shortened to fit.
 - A dump may come through a pipe, but then all of it is the section.
+- A sample is the same for the same size. Its size is rounded down to a multiple of four, and one under eight bytes is empty.

@@ -6,6 +6,7 @@ import ./dump { Extent, read_section }
 import ./index { Index }
 import ./listing
 import ./notes
+import ./sample
 
 const exit_truncated: u8 = 1
 const exit_bad_input: u8 = 2
@@ -14,6 +15,7 @@ const exit_output_lost: u8 = 3
 // Looks up notes in the notes section of a crash dump.
 type Command =
   | lookup(dump: cli.File, types: NoteTypes, Lookup)  // print the notes of each type
+  | sample(size: ByteCount)  // write a made-up dump of this size to standard output
 
 data Lookup {
   offset: ByteCount = ByteCount { bytes: 0 },  // where the notes section starts in the dump
@@ -47,6 +49,10 @@ fn lookup(path: Path, types: [NoteType], options: Lookup) -> u8 {
 fn run(command: Command) -> u8 {
   match command {
     :lookup(file, types, options) => lookup(file.path(), types, options)
+    :sample(size) => {
+      io.with_stdout(add => sample.write_section(size.bytes, add))
+      0
+    }
   }
 }
 

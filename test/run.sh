@@ -35,6 +35,11 @@ expect_exit 2 sh -c 'cat whole | "$PROGRAM" lookup /dev/stdin 1 --length 12'
 expect_exit 2 "$PROGRAM" lookup missing 1
 expect_text err 'no such file or folder'
 
+"$PROGRAM" sample 64K > sample
+[ "$(wc -c < sample)" = 65536 ]
+expect_exit 0 "$PROGRAM" lookup sample 1
+expect_text out 'type=1 '
+
 expect_exit 3 sh -c '"$PROGRAM" lookup whole 1 > /dev/full'
 
 expect_exit 0 "$PROGRAM" --help
