@@ -21,3 +21,12 @@ pub fn Index.new(section: [u8]) -> Index {
 pub fn Index.lookup(self, wanted: u32) -> Found {
   Found { notes: @by_type.get(wanted) else [], truncated_at: @truncated_at }
 }
+
+pub fn Index.has(self, note_type: u32) -> Bool { @by_type.has(note_type) }
+
+pub data Tally { note_type: u32, count: Size }
+
+// How many notes there are of each type that has any.
+pub fn Index.tallies(self) -> List<Tally> {
+  @by_type.map((note_type, notes) => Tally { note_type, count: notes.size })
+}

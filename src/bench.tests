@@ -1,0 +1,28 @@
+import ./fixtures { header, note }
+
+fn index_of_types(types: [u32]) -> Index { Index(types.flat_map(note_type => note(note_type, ""))) }
+
+test "the typical types are the commonest, a middling one, the rarest and an absent one" {
+  expect typical_types(index_of_types([9, 0, 0, 1, 1, 1])) == [1, 0, 9, 2]
+  expect typical_types(index_of_types([5, 5])) == [5, 0]
+  expect typical_types(index_of_types([])) == [0]
+}
+
+test "lookups that agree are timed, even in a truncated section" {
+  section = note(1, "a") + header(2, 9)
+  timings = time_lookups(section, Index(section), [1, 2], 1ms)
+  expect timings.walk.name == "walk" and timings.index.name == "index"
+}
+
+// An index of some other section stands in for one that's wrong.
+test "lookups that find different notes aren't timed" {
+  wrong = Index(note(1, "a") + note(2, "bb"))
+  expect time_lookups(note(1, "a") + note(2, "b"), wrong, [1, 2], 1ms) fails Disagreement {
+    note_type: 2,
+  }
+}
+
+test "lookups that stop at different notes aren't timed" {
+  wrong = Index(note(2, "") + header(2, 9))
+  expect time_lookups(header(2, 9), wrong, [1], 1ms) fails Disagreement { note_type: 1 }
+}
