@@ -1,0 +1,73 @@
+// How the bench command prints what it measured on one dump.
+import printf
+import extra/timing
+import ./bench { Timings }
+
+pub data Summary {
+  name: Text,
+  section_size: Size,
+  note_count: Size,
+  truncated_at: Size?,
+  types: List<u32>,
+  build_ns: F64,
+  timings: Timings,
+}
+
+pub fn Summary.lines(self) -> List<Text> {
+  name = printf.replace_control_chars(@name)
+  size = printf.format_size(@section_size, :binary)
+  ending = if @truncated_at is some(offset) {
+    ", then a truncated one at offset {offset}"
+  } else {
+    ""
+  }
+
+  [
+    "{name}: {size}, {@note_count.with_noun("note")}{ending}",
+    "  types    {@types.map(note_type => "{note_type}").join(", ")}",
+    "  build    {time_text(@build_ns).pad_start(8)} once, for the index",
+    "  walk     {case_text(@timings.walk, @section_size)}",
+    "  index    {case_text(@timings.index, @section_size)}",
+    "  speedup  {speedup_text(@timings.index.compare(@timings.walk))}",
+  ]
+}
+
+// The throughput counts the whole section for each lookup, though neither one reads all of it.
+fn case_text(case: timing.Case, section_size: Size) -> Text {
+  if case.is_too_short() { return "too quick for the clock to measure" }
+
+  time = time_text(case.median())
+  throughput = scaled(F64(section_size) / case.median() * 1e9, 1024.0, rate_units)
+  spread = (100.0 * case.relative_spread()).to_fixed(1)
+  "{time.pad_start(8)} per lookup  {throughput.pad_start(10)}  spread {spread}%"
+}
+
+// A ratio that may be noise isn't printed, so that nobody quotes it.
+fn speedup_text(comparison: timing.Comparison) -> Text {
+  match comparison {
+    :faster(ratio) => "{figure(ratio)}x: the index is faster"
+    :slower(ratio) => "{figure(ratio)}x: the index is slower"
+    :inconclusive(_) => "the difference can't be told from noise"
+    :too_short => "the difference can't be told from noise, as a lookup is too quick to measure"
+  }
+}
+
+const time_units: List<Text> = ["ns", "us", "ms", "s"]
+const rate_units: List<Text> = ["B/s", "KiB/s", "MiB/s", "GiB/s", "TiB/s", "PiB/s"]
+
+fn time_text(nanoseconds: F64) -> Text { scaled(nanoseconds, 1000.0, time_units) }
+
+// Writes an amount in the largest unit that it fills. Each unit is `step` times the one before.
+fn scaled(amount: F64, step: F64, units: [Text]) -> Text {
+  var value = amount, unit = 0
+  while value >= step and unit + 1 < units.size {
+    value /= step
+    unit += 1
+  }
+
+  "{figure(value)} {units[unit]}"
+}
+
+fn figure(value: F64) -> Text {
+  value.to_fixed(if value < 10.0 { 2 } else if value < 100.0 { 1 } else { 0 })
+}
