@@ -20,3 +20,6 @@
 - A section that `--offset` and `--length` put partly outside the dump is refused, and isn't shortened to fit.
 - A dump may come through a pipe, but then all of it is the section.
 - A sample is the same for the same size. Its size is rounded down to a multiple of four, and one under eight bytes is empty.
+- `bench` times every regular file that's directly in the folder, whatever its name. It names each link, folder or device that it skips, and refuses a folder with no files.
+- `bench` times a truncated dump like any other, and that alone doesn't change its exit code.
+- `bench` goes on past a dump that it can't read or on which the lookups disagree, and exits with the highest code that it met.

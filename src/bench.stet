@@ -8,6 +8,10 @@ pub data Timings { walk: timing.Case, index: timing.Case }
 
 pub data Disagreement { note_type: u32 }
 
+pub Disagreement is Shown {
+  fn text(self) -> LogLine { "the walk and the index disagree on type {@note_type}" }
+}
+
 // A lookup in the index costs more the more notes it finds, so this picks the commonest type, a
 // middling one, the rarest, and one that no note has.
 pub fn typical_types(index: Index) -> List<u32> {

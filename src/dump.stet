@@ -10,7 +10,7 @@ pub Unreadable is Shown {
   fn text(self) -> LogLine {
     match self {
       :io(e) => "{e}"
-      :too_short(name, size) => "{name}: the section doesn't fit in the dump's {size} bytes"
+      :too_short(name, size) => "{name}: the section doesn't fit in this {size}-byte dump"
     }
   }
 }

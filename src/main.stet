@@ -2,19 +2,23 @@
 import cli
 import io
 import ./arguments { ByteCount, NoteType }
+import ./bench
 import ./dump { Extent, read_section }
 import ./index { Index }
 import ./listing
 import ./notes
 import ./sample
+import ./summary { Summary }
 
 const exit_truncated: u8 = 1
 const exit_bad_input: u8 = 2
 const exit_output_lost: u8 = 3
+const exit_disagreed: u8 = 4
 
 // Looks up notes in the notes section of a crash dump.
 type Command =
   | lookup(dump: cli.File, types: NoteTypes, Lookup)  // print the notes of each type
+  | bench(folder: cli.File, Bench)  // time the walk against the index on each dump in a folder
   | sample(size: ByteCount)  // write a made-up dump of this size to standard output
 
 data Lookup {
@@ -23,10 +27,22 @@ data Lookup {
   walk: Bool,  // walk every note for each type, and build no index
 }
 
+data Bench {
+  offset: ByteCount = ByteCount { bytes: 0 },  // where the notes section starts in each dump
+  length: ByteCount?,  // how long the section is, if it ends before the dump does
+  types: List<NoteType>,  // a type to look up, in place of the typical ones
+  time: BenchTime = 500ms,  // how long to time each of the two lookups on each dump
+}
+
 Command is cli.Cli
-Lookup is cli.Cli
+Lookup is cli.Cli { offset as "--offset BYTES", length as "--length BYTES" }
+
+Bench is cli.Cli {
+  offset as "--offset BYTES", length as "--length BYTES", types as "--type TYPE"
+}
 
 type NoteTypes = List<NoteType> where it.size > 0
+type BenchTime = Duration where it > 0s, "has to be more than zero"
 
 fn lookup(path: Path, types: [NoteType], options: Lookup) -> u8 {
   extent = Extent { offset: options.offset.bytes, length: options.length?.bytes }
@@ -46,9 +62,61 @@ fn lookup(path: Path, types: [NoteType], options: Lookup) -> u8 {
   io.report(exit_truncated, "notes: the note at offset {offset} runs past the end of the section")
 }
 
+// Goes from the smallest dump to the largest, and carries on past any that it can't time.
+fn bench_folder(folder: Path, options: Bench) -> u8 {
+  entries = io.list(folder) catch e { return io.report(exit_bad_input, "notes: {e}") }
+  for entry in entries {
+    if entry.stat.kind is not :file { Log.line("notes: skipped {entry.name}: not a regular file") }
+  }
+
+  dumps = entries.filter(entry => entry.stat.kind is :file).sorted_by(entry => entry.stat.size)
+  if dumps.is_empty() {
+    return io.report(exit_bad_input, "notes: the folder has no dumps")
+  }
+
+  var exit_code: u8 = 0
+  for entry in dumps {
+    summary = bench_dump(folder, entry.name, options) catch failure {
+      code = match failure {
+        dump.Unreadable(e) => io.report(exit_bad_input, "notes: {e}")
+        bench.Disagreement(e) => io.report(exit_disagreed, "notes: {entry.name}: not timed: {e}")
+      }
+
+      exit_code = max(exit_code, code)
+      continue
+    }
+
+    io.with_stdout(add => add("{summary.lines().join("\n")}\n\n"))
+  }
+
+  exit_code
+}
+
+fn bench_dump(folder: Path, name: Str, options: Bench) -> Summary {
+  extent = Extent { offset: options.offset.bytes, length: options.length?.bytes }
+  section = read_section("{folder}/{name}", extent)
+
+  started = FineClock.nanos()
+  index = Index(section)
+  build_ns = F64(FineClock.nanos() - started)
+
+  chosen = options.types.map(wanted => wanted.number)
+  types = if chosen.is_empty() { bench.typical_types(index) } else { chosen }
+  Summary {
+    name,
+    section_size: section.size,
+    note_count: index.tallies().sum(tally => tally.count),
+    truncated_at: index.truncated_at,
+    types,
+    build_ns,
+    timings: bench.time_lookups(section, index, types, options.time),
+  }
+}
+
 fn run(command: Command) -> u8 {
   match command {
     :lookup(file, types, options) => lookup(file.path(), types, options)
+    :bench(folder, options) => bench_folder(folder.path(), options)
     :sample(size) => {
       io.with_stdout(add => sample.write_section(size.bytes, add))
       0

@@ -60,7 +60,7 @@ test "--offset and --length say where the section is, and nothing beyond it is r
 test "a section that doesn't fit in the dump is refused" with scenarios {
   extent = each("--offset 37", "--length 37", "--offset 1 --length 36", "--length 1000T")
   with_dumps(() => {
-    stderr = "notes: \"whole\": the section doesn't fit in the dump's 36 bytes\n"
+    stderr = "notes: \"whole\": the section doesn't fit in this 36-byte dump\n"
     expect run_command("lookup whole 1 {extent}") == CommandResult { exit_code: 2, stderr }
   })
 }
@@ -71,6 +71,58 @@ test "lookup refuses a missing dump, and a bad or missing type" with scenarios {
       == CommandResult { exit_code: 2, stderr: "notes: \"x\": no such file or folder\n" }
     expect run_command("lookup whole 4294967296").exit_code == 2
     expect run_command("lookup whole").exit_code == 2
+  })
+}
+
+// The simulated clock stands still, so every lookup here is too quick to measure.
+fn untimed_summary(heading: Str, types: Str) -> Text {
+  """
+    {heading}
+      types    {types}
+      build     0.00 ns once, for the index
+      walk     too quick for the clock to measure
+      index    too quick for the clock to measure
+      speedup  the difference can't be told from noise, as a lookup is too quick to measure
+
+
+    """
+}
+
+test "bench goes from the smallest dump to the largest, and skips folders" with scenarios {
+  with_dumps(() => {
+    write_file("dumps/a", note(1, "") + note(1, "") + note(2, "") + header(3, 1))
+    write_file("dumps/b", "")
+    write_file("dumps/old/c", note(1, ""))
+    stdout = untimed_summary("b: 0 B, 0 notes", "0")
+      + untimed_summary("a: 32 B, 3 notes, then a truncated one at offset 24", "1, 2, 0")
+    expect run_command("bench dumps")
+      == CommandResult { stdout, stderr: "notes: skipped old: not a regular file\n" }
+  })
+}
+
+test "bench takes the types and the section's place, and goes on past a bad dump" with scenarios {
+  with_dumps(() => {
+    write_file("dumps/a", "x")
+    write_file("dumps/b", concat(["head", note(1, ""), "tail"]))
+    expect run_command("bench dumps --offset 4 --length 8 --type 7 --type 1") == CommandResult {
+      exit_code: 2,
+      stdout: untimed_summary("b: 8 B, 1 note", "7, 1"),
+      stderr: "notes: \"dumps/a\": the section doesn't fit in this 1-byte dump\n",
+    }
+  })
+}
+
+test "bench refuses a missing folder, one with no dumps, and a time of zero" with scenarios {
+  with_dumps(() => {
+    write_file("dumps/old/a", "")
+    expect run_command("bench x")
+      == CommandResult { exit_code: 2, stderr: "notes: \"x\": no such file or folder\n" }
+    expect run_command("bench dumps") == CommandResult {
+      exit_code: 2,
+      stderr: "notes: skipped old: not a regular file\nnotes: the folder has no dumps\n",
+    }
+
+    expect run_command("bench dumps/old --time 0s").exit_code == 2
   })
 }
 
