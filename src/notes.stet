@@ -35,6 +35,8 @@ pub fn stride(length: u32) -> Size { header_size + (Int(length) + 3) / 4 * 4 }
 
 pub fn Note.payload(self, section: [u8]) -> [u8] {
   from section
+  require @offset + header_size + @length <= section.size
+  claim result == section[@offset + 8..@offset + 8 + @length]
 
   start = @offset + header_size
   section[start..start + @length]
@@ -42,12 +44,70 @@ pub fn Note.payload(self, section: [u8]) -> [u8] {
 
 // Finds the notes of one type by visiting every note in turn.
 pub fn walk(section: [u8], wanted: u32) -> Found {
+  // It finds just the notes of this type that come before the first truncated one, in order.
+  claim result.notes.map(note => Int(note.offset)) == offsets_of_type(section, 0, wanted)
+  claim every note in result.notes { note.length == declared_length(section, note.offset) }
+  claim result.truncated_at == first_truncated(section, 0)
+
+  // No payload extends beyond the section.
+  claim every note in result.notes { note.offset + 8 + note.length <= section.size }
+
+  // No note is given twice or overlaps another, and none reaches the truncated one.
+  claim every i in 1..result.notes.size {
+    result.notes[i - 1].offset + 8 + result.notes[i - 1].length <= result.notes[i].offset
+  }
+
+  claim if result.truncated_at is some(end) {
+    end < section.size and every note in result.notes { note.offset + 8 + note.length <= end }
+  }
+
+  claim never panics
+  claim terminates
+
   var notes = List<Note>(), offset: Size = 0
   while offset < section.size {
+    invariant notes.map(note => Int(note.offset)) + offsets_of_type(section, offset, wanted)
+      == offsets_of_type(section, 0, wanted)
+    invariant first_truncated(section, offset) == first_truncated(section, 0)
+    invariant every note in notes { note.offset + 8 + note.length <= min(offset, section.size) }
+
     header = header_at(section, offset) else return Found { notes, truncated_at: offset }
     if header.note_type == wanted { notes.push(Note { offset, length: header.length }) }
     offset += stride(header.length)
   }
 
   Found { notes, truncated_at: none }
+}
+
+// The format again, for the claims. It shares no code with the walk, so that one slip can't change
+// both.
+
+pub spec fn declared_length(section: [u8], offset: Int) -> Int { section.le32(offset + 4) else 0 }
+
+pub spec fn is_whole(section: [u8], offset: Int) -> Bool {
+  0 <= offset and offset + 8 + declared_length(section, offset) <= section.size
+}
+
+pub spec fn next_offset(section: [u8], offset: Int) -> Int {
+  length = declared_length(section, offset)
+  padding = if length % 4 == 0 { 0 } else { 4 - length % 4 }
+  offset + 8 + length + padding
+}
+
+// The offset of the first note, from this one on, that runs past the end of the section.
+pub spec fn first_truncated(section: [u8], offset: Int) -> Int? {
+  decreases section.size - offset
+
+  if offset >= section.size { return none }
+  if not is_whole(section, offset) { return offset }
+  first_truncated(section, next_offset(section, offset))
+}
+
+// The offsets of one type's notes, from this note on, up to the first one that isn't whole.
+pub spec fn offsets_of_type(section: [u8], offset: Int, wanted: u32) -> [Int] {
+  decreases section.size - offset
+
+  if not is_whole(section, offset) { return [] }
+  later = offsets_of_type(section, next_offset(section, offset), wanted)
+  if section.le32(offset) == wanted { [offset] + later } else { later }
 }
