@@ -1,6 +1,6 @@
 // An index of a section's notes by type. It takes one pass to build, and then a lookup skips every
 // note of another type.
-import ./notes { Found, Note, header_at, stride }
+import ./notes { Found, Note, header_at, stride, walk }
 
 pub type Index {
   by_type: Map<u32, List<Note>>,  // Each list is in the section's order.
@@ -8,11 +8,24 @@ pub type Index {
 }
 
 pub fn Index.new(section: [u8]) -> Index {
+  // For any type, a lookup gives the walk's notes in the walk's order, and the same truncated note.
+  claim every wanted: u32 { result.lookup(wanted) == walk(section, wanted) }
+  claim never panics
+  claim terminates
+
   var by_type = Map<u32, List<Note>>(), offset: Size = 0
+  spec var passes = 0
   while offset < section.size {
+    // This one loop keeps in step with the walks for all types at once.
+    invariant every wanted: u32 {
+      walk.given(section, wanted).after(passes).offset == offset
+        and walk.given(section, wanted).after(passes).notes == (by_type.get(wanted) else [])
+    }
+
     header = header_at(section, offset) else return Index { by_type, truncated_at: offset }
     by_type.get_or_insert(header.note_type, []).push(Note { offset, length: header.length })
     offset += stride(header.length)
+    spec passes += 1
   }
 
   Index { by_type, truncated_at: none }
