@@ -31,6 +31,9 @@ pub fn typical_types(index: Index) -> List<u32> {
 // Fails, and times nothing, if the two lookups differ on any of the types.
 pub fn time_lookups(section: [u8], index: Index, types: [u32], time: Duration) -> Timings {
   require types.size > 0
+  claim succeeds == agree_on(section, index, types)
+  claim before timing.run(_, _) { agree_on(section, index, types) }
+  claim before timing.inputs<u32>(timed) { timed == types }
 
   for note_type in types {
     if index.lookup(note_type) != walk(section, note_type) { fail Disagreement { note_type } }
@@ -46,4 +49,8 @@ pub fn time_lookups(section: [u8], index: Index, types: [u32], time: Duration) -
     walk: report.get("walk") else panic("the walk was timed"),
     index: report.get("index") else panic("the index was timed"),
   }
+}
+
+pub spec fn agree_on(section: [u8], index: Index, types: [u32]) -> Bool {
+  every note_type in types { index.lookup(note_type) == walk(section, note_type) }
 }
