@@ -43,9 +43,14 @@ test "no speedup is given if the times are close, or the rounds differ, or there
   expect summary.lines()[5] == "  speedup  the difference can't be told from noise"
 }
 
-test "no time or speedup is given for a lookup that's too quick to measure" {
+test "an index that's too quick to measure has no time, and only a lower bound on its speedup" {
   lines = summary_of(steady(100.0), steady(1.5)).lines()
   expect lines[4] == "  index    too quick for the clock to measure"
+  expect lines[5] == "  speedup  at least 50.0x: the index is faster"
+}
+
+test "no speedup is given if the walk is about as quick as the clock too" {
+  lines = summary_of(steady(each(1.9, 2.05)), steady(0.5)).lines()
   expect lines[5].starts_with("  speedup  the difference can't be told from noise")
 }
 
