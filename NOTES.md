@@ -23,3 +23,4 @@
 - `bench` times every regular file that's directly in the folder, whatever its name. It names each link, folder or device that it skips, and refuses a folder with no files.
 - `bench` times a truncated dump like any other, and that alone doesn't change its exit code.
 - `bench` goes on past a dump that it can't read or on which the lookups disagree, and exits with the highest code that it met.
+- `bench` refuses a `--time` under 10ms, which would mostly time the clock.

@@ -42,7 +42,9 @@ Bench is cli.Cli {
 }
 
 type NoteTypes = List<NoteType> where it.size > 0
-type BenchTime = Duration where it > 0s, "has to be more than zero"
+
+// This is split into 100 rounds, and any shorter ones would mostly time the clock itself.
+type BenchTime = Duration where it >= 10ms, "has to be at least 10ms"
 
 fn lookup(path: Path, types: [NoteType], options: Lookup) -> u8 {
   extent = Extent { offset: options.offset.bytes, length: options.length?.bytes }

@@ -112,7 +112,7 @@ test "bench takes the types and the section's place, and goes on past a bad dump
   })
 }
 
-test "bench refuses a missing folder, one with no dumps, and a time of zero" with scenarios {
+test "bench refuses a missing folder, one with no dumps, and too short a time" with scenarios {
   with_dumps(() => {
     write_file("dumps/old/a", "")
     expect run_command("bench x")
@@ -123,6 +123,8 @@ test "bench refuses a missing folder, one with no dumps, and a time of zero" wit
     }
 
     expect run_command("bench dumps/old --time 0s").exit_code == 2
+    expect run_command("bench dumps/old --time 9ms").exit_code == 2
+    expect run_command("bench dumps/old --time 10ms").exit_code == 0
   })
 }
 
