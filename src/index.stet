@@ -1,6 +1,6 @@
 // An index of a section's notes by type. It takes one pass to build, and then a lookup skips every
 // note of another type.
-import ./notes { Found, Note, header_at, stride, walk }
+import ./notes { Found, Note, header_at, prefetch_after, stride, walk }
 
 pub type Index {
   by_type: Map<u32, List<Note>>,  // Each list is in the section's order.
@@ -23,6 +23,7 @@ pub fn Index.new(section: [u8]) -> Index {
     }
 
     header = header_at(section, offset) else return Index { by_type, truncated_at: offset }
+    prefetch_after(section, offset, header.length)
     by_type.get_or_insert(header.note_type, []).push(Note { offset, length: header.length })
     offset += stride(header.length)
     spec passes += 1

@@ -33,6 +33,25 @@ pub fn header_at(section: [u8], offset: Size) -> Header? {
 // How far it is from the start of a note to the start of the next.
 pub fn stride(length: u32) -> Size { header_size + (Int(length) + 3) / 4 * 4 }
 
+// Asks for the memory that a walk will reach soon after this note. Where a note starts depends on
+// the note before it, so a walk would otherwise wait for one cache miss after another.
+pub inline fn prefetch_after(section: [u8], offset: Size, length: u32) {
+  // Among long notes, few of the lines would hold a header.
+  if length > page_size / 4 or offset >= section.size - block_size { return }
+
+  // Memory delivers more from four pages at once than from one. So while the walk crosses one block
+  // of four pages, this crosses each page of the next, at a quarter of the walk's pace.
+  far = (offset / block_size + 1) * block_size + offset % block_size / 4
+  for page in 0..4 { section.prefetch(far + page * page_size) }
+
+  // These bring the next few headers into the nearest cache.
+  for line in 8..11 { section.prefetch(offset + line * cache_line_size) }
+}
+
+const cache_line_size = 64
+const page_size = 4096
+const block_size = 4 * page_size
+
 pub fn Note.payload(self, section: [u8]) -> [u8] {
   from section
   require @offset + header_size + @length <= section.size
@@ -72,6 +91,7 @@ pub fn walk(section: [u8], wanted: u32) -> Found {
     invariant every note in notes { note.offset + 8 + note.length <= min(offset, section.size) }
 
     header = header_at(section, offset) else return Found { notes, truncated_at: offset }
+    prefetch_after(section, offset, header.length)
     if header.note_type == wanted { notes.push(Note { offset, length: header.length }) }
     offset += stride(header.length)
   }
