@@ -26,3 +26,8 @@ test "lookups that stop at different notes aren't timed" {
   wrong = Index(note(2, "") + header(2, 9))
   expect time_lookups(header(2, 9), wrong, [1], 1ms) fails Disagreement { note_type: 1 }
 }
+
+test "the first of several types that they disagree on is the one that's named" {
+  wrong = Index(note(1, "") + note(2, "") + note(3, ""))
+  expect time_lookups(note(1, ""), wrong, [1, 3, 2], 1ms) fails Disagreement { note_type: 3 }
+}
