@@ -1,4 +1,5 @@
 // Reads the notes section out of a dump.
+import cores
 import io
 
 // Where the section is in a dump. With no length, it runs to the dump's end.
@@ -15,21 +16,62 @@ pub Unreadable is Shown {
   }
 }
 
+// How much of a section a core reads at a time. Only a larger section is worth starting cores for.
+const usual_piece_size = 4 << 20
+
 pub fn read_section(path: Path, extent: Extent) -> List<u8> {
-  read_extent(io.open(path), extent) catch io.Error(e) { fail Unreadable.io(e) }
+  read_extent(io.open(path), extent, usual_piece_size) catch io.Error(e) { fail Unreadable.io(e) }
 }
 
-fn read_extent(file: io.File, extent: Extent) -> List<u8> {
-  if extent == Extent { offset: 0, length: none } { return file.read_all() }
+fn read_extent(file: io.File, extent: Extent, piece_size: Size) -> List<u8> {
+  stat = file.stat()
+  if not extent.is_whole() {
+    size = section_size(file, stat, extent)
+    return read_in_pieces(file, extent.offset, size, piece_size) else fail file.error(:changed)
+  }
 
+  if stat.kind is :file and stat.size > piece_size {
+    section = read_in_pieces(file, 0, stat.size, piece_size)
+    if take section is some(bytes) and file.stat() == stat { return bytes }
+  }
+
+  // This also copes with a pipe, and with a dump that's changing.
+  file.read_all()
+}
+
+fn Extent.is_whole(self) -> Bool { @offset == 0 and @length is none }
+
+fn section_size(file: io.File, stat: io.Stat, extent: Extent) -> Size {
   // A pipe has no size, and would pass for an empty dump.
-  if file.stat().kind is not :file { fail file.error(:not_file) }
+  if stat.kind is not :file { fail file.error(:not_file) }
 
-  size = file.size()
-  too_short = Unreadable.too_short(file.name, size)
-  if extent.offset > size { fail too_short }
-  room = size - extent.offset
+  too_short = Unreadable.too_short(file.name, stat.size)
+  if extent.offset > stat.size { fail too_short }
+  room = stat.size - extent.offset
   length = extent.length else room
   if length > room { fail too_short }
-  file.read_exact(extent.offset, length) else fail file.error(:changed)
+  length
+}
+
+const pieces_at_once = 8
+
+// Reads on all cores, and returns none if the file ends first. Cores that read files can't share a
+// list, so each reads pieces of its own, and a second loop copies those into place.
+fn read_in_pieces(file: io.File, offset: Size, size: Size, piece_size: Size) -> List<u8>? {
+  if size <= piece_size { return file.read_exact(offset, size) }
+
+  var bytes = List.filled(size, u8(0))
+  for start in 0..size by pieces_at_once * piece_size {
+    edit batch = bytes[start..min(start + pieces_at_once * piece_size, size)]
+    end = start + batch.size
+    starts = List.filled_by(batch.size.ceil_div(piece_size), i => start + i * piece_size)
+    pieces = cores.map(starts, at => file.read_exact(offset + at, min(piece_size, end - at)))
+    if pieces.any(piece => piece is none) { return none }
+
+    batch.parallel_chunks(piece_size, (at, edit place) => {
+      if pieces[at / piece_size] is some(piece) { place.copy_from(piece) }
+    })
+  }
+
+  bytes
 }
