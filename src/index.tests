@@ -22,3 +22,9 @@ test "the index agrees with the walk on a damaged section" (plan: Plan, damage: 
     expect index.lookup(kind.note_type) == walk(section, kind.note_type)
   }
 }
+
+test "the index keeps long notes, and types that share their low bits" {
+  section = note(1, "a".repeat(5000)) + note(257, "b") + note(1, "") + note(257, "")
+  wanted: u32 = each(1, 257, 513)
+  expect Index(section).lookup(wanted) == walk(section, wanted)
+}
