@@ -1,5 +1,6 @@
 // Builds sections for tests, and works out what a lookup should find in them. It follows the format
 // by itself, and reads no section, so it can't share a mistake with the program.
+import codec
 import ./notes { Found, Note }
 
 pub fn header(note_type: u32, length: u32) -> List<u8> {
@@ -46,4 +47,14 @@ pub fn Plan.expected(self, wanted: Kind) -> Found {
   }
 
   found
+}
+
+// What a lookup should print for these notes, worked out in the plainest way.
+pub fn plain_listing(section: [u8], note_type: u32, notes: [Note]) -> Text {
+  notes
+    .map(found => {
+      payload = codec.hex(section[found.offset + 8..found.offset + 8 + found.length])
+      "type={note_type} offset={found.offset} length={found.length} payload={payload}\n"
+    })
+    .join("")
 }
