@@ -75,3 +75,81 @@ fn read_in_pieces(file: io.File, offset: Size, size: Size, piece_size: Size) -> 
 
   bytes
 }
+
+// A section that's left in its file, and read as it's needed.
+pub type SectionFile {
+  // Cores that read through one handle slow each other down, so the file is opened several times.
+  handles: List<io.File>,
+  stat: io.Stat,
+  offset: Size,
+  pub readonly size: Size,
+} where handles.size > 0
+
+const handle_count = 16
+
+pub type Section = in_memory(List<u8>) | in_file(SectionFile)
+
+// Leaves the section in its file, unless it's small or comes through a pipe.
+pub fn open_section(path: Path, extent: Extent, small_size: Size = usual_piece_size) -> Section {
+  open_extent(path, extent, small_size) catch io.Error(e) { fail Unreadable.io(e) }
+}
+
+fn open_extent(path: Path, extent: Extent, small_size: Size) -> Section {
+  file = io.open(path)
+  stat = file.stat()
+  size = if stat.kind is :file { section_size(file, stat, extent) } else { 0 }
+  if size <= small_size {
+    return :in_memory(read_extent(file, extent, usual_piece_size))
+  }
+
+  var handles: List<io.File> = [file]
+  while handles.size < handle_count {
+    // One handle is enough to get the answer.
+    another = io.open(path) catch _ { break }
+    if not another.stat().is_same_file(stat) { break }
+    handles.push(another)
+  }
+
+  :in_file(SectionFile { handles, stat, offset: extent.offset, size })
+}
+
+// Fills `into` from this offset in the section. Jobs that run at once should pass numbers that are
+// near each other, and not the same.
+pub fn SectionFile.read(self, job: Size, at: Size, edit into: [u8]) {
+  require at + into.size <= @size
+
+  file = @handles[job % @handles.size]
+  count = file.read_at(@offset + at, edit into) catch e { fail Unreadable.io(e) }
+  if count < into.size { fail @changed() }
+}
+
+// Fails if the dump was written to since it was opened, unless it grew, as one that's still being
+// written does.
+pub fn SectionFile.check_unchanged(self) {
+  now = @handles[0].stat() catch e { fail Unreadable.io(e) }
+  if now.size <= @stat.size and (now.size, now.modified) != (@stat.size, @stat.modified) {
+    fail @changed()
+  }
+}
+
+pub fn SectionFile.changed(self) -> Unreadable { :io(@handles[0].error(:changed)) }
+
+// The part of a section that one job read last.
+pub type Window { job: Size, buffer: List<u8>, start: Size, end: Size }
+
+pub fn Window.new(job: Size) -> Window { Window { job, buffer: [], start: 0, end: 0 } }
+
+pub fn Window.has(self, start: Size, end: Size) -> Bool { @start <= start and end <= @end }
+
+pub fn Window.load(edit self, section: SectionFile, start: Size, end: Size) {
+  @buffer.grow_to(end - start, 0)
+  (@start, @end) = (start, start)
+  section.read(@job, start, edit @buffer[..end - start])
+  @end = end
+}
+
+pub fn Window.bytes(self, start: Size, end: Size) -> [u8] {
+  require @has(start, end)
+
+  @buffer[start - @start..end - @start]
+}

@@ -17,3 +17,35 @@ test "pieces past the end of the file aren't made up" {
   Fs.files["dump"] = List.filled(40, u8(1))
   expect read_in_pieces(io.open("dump"), 1, 40, each(1, 3, 40)) is none
 }
+
+fn open_in_file(extent: Extent) -> SectionFile {
+  :in_file(section) = take open_section("dump", extent, 2) else panic("it isn't small")
+  section
+}
+
+test "only a small section is read whole" {
+  Fs.files["dump"] = copy "abcdef".bytes
+  expect open_section("dump", Extent { offset: 4, length: none }, 2) is :in_memory(['e', 'f'])
+  expect open_in_file(Extent { offset: 3, length: none }).size == 3
+  expect open_section("dump", Extent { offset: 1, length: 6 }, 2) fails :too_short(_, 6)
+}
+
+test "a window counts from the start of the section" {
+  Fs.files["dump"] = copy "abcdef".bytes
+  var window = Window(each(0, 99))
+  window.load(open_in_file(Extent { offset: 1, length: 4 }), 1, 4)
+  expect window.bytes(2, 4) == "de".bytes
+  expect not window.has(0, 2) and not window.has(2, 5)
+}
+
+test "a dump that shrinks while it's open has changed, and one that grows hasn't" {
+  Fs.files["dump"] = copy "abcdef".bytes
+  section = open_in_file(Extent { offset: 0, length: none })
+  io.open_to_write("dump").add("g")
+  section.check_unchanged()
+
+  io.open_to_write("dump").resize(5)
+  var window = Window(0)
+  expect window.load(section, 0, 6) fails :io(io.Error { reason: :changed, .. })
+  expect section.check_unchanged() fails :io(io.Error { reason: :changed, .. })
+}
