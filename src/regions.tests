@@ -1,0 +1,55 @@
+import system { FakeDisk }
+import ./dump { Extent, open_section }
+import ./fixtures { header, note }
+import ./sample
+
+with Fs, Disk, FileInfo, FileControl = FakeDisk.new()
+
+fn in_file(bytes: [u8]) -> SectionFile {
+  Fs.files["dump"] = bytes
+  :in_file(section) = take open_section("dump", Extent { offset: 0, length: none }, 0) else {
+    panic("it isn't empty")
+  }
+
+  section
+}
+
+fn region_of(bytes: [u8], types: [u32], first: Size, end: Size) -> Region {
+  var window = Window(0)
+  Region(in_file(bytes), edit window, Wanted(types), first, end, Sizes { piece: each(8, 13, 99) })
+}
+
+test "a region has the wanted notes that start in it, and says where the next one is" {
+  bytes = note(1, "") + note(2, "ab") + note(257, "") + note(1, "hello") + note(1, "")
+  expect region_of(bytes, [1, 2, 1, 3], 8, each(29, 44)) == Region {
+    first: 8,
+    next: 44,
+    by_slot: [[Note { offset: 28, length: 5 }], [Note { offset: 8, length: 2 }], []],
+  }
+}
+
+test "a region stops at a truncated note" {
+  bytes = note(1, "") + each(header(1, 1), header(2, 0xffff_ffff), copy header(1, 0)[..7])
+  expect region_of(bytes, [1], 0, bytes.size)
+    == Region { first: 0, next: 8, by_slot: [[Note { offset: 0, length: 0 }]] }
+}
+
+// No answer depends on this, but a lookup runs on one core wherever the guess is wrong.
+test "the guess is right in a sample" {
+  var bytes = List<u8>(), offsets = List<Size>(), window = Window(0)
+  sample.write_section(100_000, one => {
+    offsets.push(bytes.size)
+    bytes.extend(one)
+  })
+
+  section = in_file(bytes)
+  for start in 0..99_000 by 5000 {
+    expect guess_first(section, edit window, start, Sizes {})
+      == offsets[offsets.partition_point(offset => offset < start)]
+  }
+}
+
+test "there's no guess inside a long payload of zeros" {
+  var window = Window(0)
+  expect guess_first(in_file(note(1, List.filled(9000, 0))), edit window, 8192, Sizes {}) is none
+}
