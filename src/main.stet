@@ -4,6 +4,7 @@ import io
 import ./arguments { ByteCount, NoteType }
 import ./bench
 import ./dump { Extent, read_section }
+import ./file_lookup
 import ./index { Index }
 import ./listing
 import ./notes
@@ -14,6 +15,7 @@ const exit_truncated: u8 = 1
 const exit_bad_input: u8 = 2
 const exit_output_lost: u8 = 3
 const exit_disagreed: u8 = 4
+const exit_pipe_closed: u8 = 141  // As when SIGPIPE ends a program.
 
 // Looks up notes in the notes section of a crash dump.
 type Command =
@@ -48,20 +50,43 @@ type BenchTime = Duration where it >= 10ms, "has to be at least 10ms"
 
 fn lookup(path: Path, types: [NoteType], options: Lookup) -> u8 {
   extent = Extent { offset: options.offset.bytes, length: options.length?.bytes }
-  section = read_section(path, extent) catch e { return io.report(exit_bad_input, "notes: {e}") }
-  index: Index? = if options.walk { none } else { Index(section) }
+  truncated_at = print_notes(
+    path,
+    extent,
+    types.map(wanted => wanted.number),
+    options.walk,
+  ) catch dump.Unreadable(e) {
+    return io.report(exit_bad_input, "notes: {e}")
+  }
 
+  offset = truncated_at else return 0
+  io.report(exit_truncated, "notes: the note at offset {offset} runs past the end of the section")
+}
+
+// Returns the offset of the truncated note, if there is one.
+fn print_notes(path: Path, extent: Extent, types: [u32], walks: Bool) -> Size? {
+  if walks {
+    return print_from_memory(read_section(path, extent), none, types)
+  }
+
+  match dump.open_section(path, extent) {
+    :in_memory(section) => print_from_memory(section, Index(section), types)
+    :in_file(section) => file_lookup.print_notes(section, types)
+  }
+}
+
+// Walks the section for each type if there's no index.
+fn print_from_memory(section: [u8], index: Index?, types: [u32]) -> Size? {
   var truncated_at: Size? = none
   io.with_stdout(add => {
     for wanted in types {
-      found = index?.lookup(wanted.number) else notes.walk(section, wanted.number)
-      listing.write_notes(section, wanted.number, found.notes, add)
+      found = index?.lookup(wanted) else notes.walk(section, wanted)
+      listing.write_notes(section, wanted, found.notes, add)
       truncated_at = found.truncated_at
     }
   })
 
-  offset = truncated_at else return 0
-  io.report(exit_truncated, "notes: the note at offset {offset} runs past the end of the section")
+  truncated_at
 }
 
 // Goes from the smallest dump to the largest, and carries on past any that it can't time.
@@ -129,6 +154,7 @@ fn run(command: Command) -> u8 {
 fn main() -> u8 {
   command = cli.read<Command>("notes") catch e { return cli.report(e) }
   run(command) catch e {
+    if e.reason is :closed { return exit_pipe_closed }
     io.report(exit_output_lost, "notes: the output is incomplete: {e}")
   }
 }

@@ -1,0 +1,38 @@
+#!/bin/sh
+# Runs the built program, $PROGRAM, on dumps that are large enough to be indexed on several cores.
+set -e
+
+# Checks that a lookup by the index prints the same as one by the walk, and ends in the same way.
+expect_same_as_walk() {
+  { "$PROGRAM" lookup --walk "$@" 2>&1 || echo "exit code $?"; } | cksum > expected
+  for cores in 1 4; do
+    { STET_CORES=$cores "$PROGRAM" lookup "$@" 2>&1 || echo "exit code $?"; } | cksum > actual
+    cmp expected actual || { echo "lookup $* differs from the walk on $cores cores"; exit 1; }
+  done
+}
+
+"$PROGRAM" sample 32M > sample
+expect_same_as_walk sample 1 16 33 64 0 1
+expect_same_as_walk sample 64 1 --length 20000001
+
+# The first note's payload is a whole sample, and the last note is truncated.
+{ printf '\1\0\0\0\0\0\0\2'; cat sample sample; printf '\1\0\0\0\0\0\0\3'; cat sample; } > nested
+expect_same_as_walk nested 1 2 1
+expect_same_as_walk nested 2 1 --offset 8
+
+{ "$PROGRAM" lookup sample 1 2> err || echo $? > code; } | head -c 1 > /dev/null
+[ "$(cat code)" = 141 ]
+[ ! -s err ]
+
+"$PROGRAM" lookup sample 1 2> err > /dev/full || echo $? > code
+[ "$(cat code)" = 3 ]
+grep -q 'the output is incomplete' err
+
+# The lookup can't finish until its output is read, and the dump is written to before then.
+{ "$PROGRAM" lookup sample 1 2> err || echo $? > code; } | {
+  head -c 1 > /dev/null
+  touch -t 200101010000 sample
+  cat > /dev/null
+}
+[ "$(cat code)" = 2 ]
+grep -q 'changed' err
