@@ -1,5 +1,6 @@
 // Looks up types in a section that's left in its file. All cores index it, in one pass and for just
-// those types, and then read back the payloads that the index points to.
+// those types. The first type's notes are printed as they're indexed, so that the reader of the
+// output needn't wait. The other types' payloads are then read back from where the index says.
 import cores
 import ./dump { SectionFile, Window }
 import ./notes { Note }
@@ -9,15 +10,19 @@ import ./regions { Region, Sizes, Wanted, guess_first }
 
 // Prints the notes of each type, and returns the offset of the truncated note if there is one.
 pub fn print_notes(section: SectionFile, types: [u32], sizes: Sizes = Sizes {}) -> Size? {
-  wanted = Wanted(types)
-  index = build_index(section, wanted, sizes)
-  for note_type in types {
-    print_batches(section, note_type, index.by_slot[wanted.slots[note_type]].batches, sizes)
+  require types.size > 0
+
+  query = Query { section, types, wanted: Wanted(types), sizes }
+  index = query.index_and_print_first()
+  for note_type in types[1..] {
+    query.print_batches(note_type, index.by_slot[query.wanted.slots[note_type]].batches)
   }
 
   section.check_unchanged()
   if index.next < section.size { index.next } else { none }
 }
+
+type Query { section: read SectionFile, types: [u32], wanted: Wanted, sizes: Sizes }
 
 type FileIndex {
   by_slot: List<Batches>,
@@ -40,61 +45,85 @@ fn Batches.push(edit self, note: Note, sizes: Sizes) {
   @room_in_last -= heading_weight + note.length
 }
 
-fn build_index(section: SectionFile, wanted: Wanted, sizes: Sizes) -> FileIndex {
+// A region's index, and the lines for its notes of the first type.
+data Indexed { region: Region, printout: Printout }
+
+fn Query.index_and_print_first(self) -> FileIndex {
   cores.fold(
-    List.filled_by(section.size.ceil_div(sizes.region), job => job),
+    List.filled_by(@section.size.ceil_div(@sizes.region), job => job),
     :in_order,
-    FileIndex { by_slot: List.filled(wanted.slots.size, Batches {}), next: 0 },
-    job => (job, guess_region(section, wanted, job, sizes)),
+    FileIndex { by_slot: List.filled(@wanted.slots.size, Batches {}), next: 0 },
+    job => (job, @index_from_guess(job)),
     (edit index, take done) => {
       (job, guessed) = take done
 
       // No note starts here, or an earlier one was truncated.
-      (start, end) = region_bounds(section, job, sizes)
+      (start, end) = @region_bounds(job)
       if not (start <= index.next < end) { return }
 
       // A region only counts if it was read from where the one before it left off.
-      if guessed is some(region) and region.first == index.next {
-        index.add(region, sizes)
+      if guessed is some(indexed) and indexed.region.first == index.next {
+        @accept(edit index, indexed)
       } else {
         var window = Window(job)
-        index.add(Region(section, edit window, wanted, index.next, end, sizes), sizes)
+        @accept(edit index, @index_region(edit window, index.next, end))
       }
     },
   )
 }
 
-fn guess_region(section: SectionFile, wanted: Wanted, job: Size, sizes: Sizes) -> Region? {
+fn Query.region_bounds(self, job: Size) -> (Size, Size) {
+  (job * @sizes.region, min((job + 1) * @sizes.region, @section.size))
+}
+
+fn Query.index_from_guess(self, job: Size) -> Indexed? {
   var window = Window(job)
-  (start, end) = region_bounds(section, job, sizes)
-  first = try guess_first(section, edit window, start, sizes)
-  Region(section, edit window, wanted, first, end, sizes)
+  (start, end) = @region_bounds(job)
+  first = try guess_first(@section, edit window, start, @sizes)
+  @index_region(edit window, first, end)
 }
 
-fn region_bounds(section: SectionFile, job: Size, sizes: Sizes) -> (Size, Size) {
-  (job * sizes.region, min((job + 1) * sizes.region, section.size))
+fn Query.index_region(self, edit window: Window, first: Size, end: Size) -> Indexed {
+  var printout = Printout { note_type: @types[0] }, listed = 0
+  var region = Region(
+    @section,
+    edit window,
+    @wanted,
+    first,
+    end,
+    @sizes,
+    (so_far, edit holding) => {
+      printout.add(@section, edit holding, so_far.by_slot[0][listed..], @sizes)
+      listed = so_far.by_slot[0].size
+    },
+  )
+
+  // The first type's notes are only kept if it's asked for again.
+  if not @types[1..].has(@types[0]) { region.by_slot[0] = [] }
+  Indexed { region, printout }
 }
 
-fn FileIndex.add(edit self, region: Region, sizes: Sizes) {
-  require region.first == @next
+fn Query.accept(self, edit index: FileIndex, indexed: Indexed) {
+  require indexed.region.first == index.next
 
-  for slot, found in region.by_slot {
-    for note in found { @by_slot[slot].push(note, sizes) }
+  indexed.printout.print(@section)
+  for slot, found in indexed.region.by_slot {
+    for note in found { index.by_slot[slot].push(note, @sizes) }
   }
 
-  @next = region.next
+  index.next = indexed.region.next
 }
 
-fn print_batches(section: SectionFile, note_type: u32, batches: [PackedNotes], sizes: Sizes) {
+fn Query.print_batches(self, note_type: u32, batches: [PackedNotes]) {
   _ = cores.fold(
     List.filled_by(batches.size, job => job),
     :in_order,
     0,
     job => {
       var window = Window(job), printout = Printout { note_type }
-      printout.add(section, edit window, batches[job].unpack(), sizes)
+      printout.add(@section, edit window, batches[job].unpack(), @sizes)
       printout
     },
-    (edit _, take printout) => printout.print(section),
+    (edit _, take printout) => printout.print(@section),
   )
 }

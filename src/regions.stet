@@ -1,5 +1,5 @@
 // Indexes one region of a section that's in a file, so that each core can take a region of its own.
-import ./dump { SectionFile, Window }
+import ./dump { SectionFile, Unreadable, Window }
 import ./notes { Note, header_size, stride }
 
 // How the work is cut up, in bytes. No answer depends on these, and tests use tiny ones.
@@ -33,7 +33,8 @@ pub data Region {
   by_slot: List<List<Note>>,
 }
 
-// Indexes the notes from the one at `first` to the last that starts before `end`.
+// Indexes the notes from the one at `first` to the last that starts before `end`. It calls
+// `after_piece` while the notes that it has just added are still in the window.
 pub fn Region.new(
   section: SectionFile,
   edit window: Window,
@@ -41,6 +42,7 @@ pub fn Region.new(
   first: Size,
   end: Size,
   sizes: Sizes,
+  after_piece: fn(Region, edit Window) fails Unreadable,
 ) -> Region {
   var region = Region { first, next: first, by_slot: List.filled(wanted.slots.size, []) }
   while region.next < end {
@@ -50,6 +52,7 @@ pub fn Region.new(
     window.load(section, start, piece_end)
     region.add_piece(window.bytes(start, piece_end), section.size, wanted)
     if region.next == start { break }
+    after_piece(region, edit window)
   }
 
   region

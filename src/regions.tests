@@ -16,7 +16,8 @@ fn in_file(bytes: [u8]) -> SectionFile {
 
 fn region_of(bytes: [u8], types: [u32], first: Size, end: Size) -> Region {
   var window = Window(0)
-  Region(in_file(bytes), edit window, Wanted(types), first, end, Sizes { piece: each(8, 13, 99) })
+  sizes = Sizes { piece: each(8, 13, 99) }
+  Region(in_file(bytes), edit window, Wanted(types), first, end, sizes, (_, edit _) => {})
 }
 
 test "a region has the wanted notes that start in it, and says where the next one is" {
