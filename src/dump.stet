@@ -119,7 +119,9 @@ pub fn SectionFile.read(self, job: Size, at: Size, edit into: [u8]) {
   require at + into.size <= @size
 
   file = @handles[job % @handles.size]
-  count = file.read_at(@offset + at, edit into) catch e { fail Unreadable.io(e) }
+
+  // This blocks its core, and costs less than file.read_at, which lets other tasks run.
+  count = file.handle.read(@offset + at, edit into) catch e { fail Unreadable.io(file.error(e)) }
   if count < into.size { fail @changed() }
 }
 

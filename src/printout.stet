@@ -19,6 +19,8 @@ pub data Printout {
 // Reading past a gap of this many bytes costs about as much as another call to read.
 const longest_gap = 3000
 
+const usual_heading_size = 48
+
 // Adds a line for each note, and reads any that aren't in the window already.
 pub fn Printout.add(
   edit self,
@@ -27,6 +29,7 @@ pub fn Printout.add(
   notes: [Note],
   sizes: Sizes,
 ) {
+  @text.reserve(notes.sum(note => usual_heading_size + 2 * min(Int(note.length), sizes.region)))
   for i, note in notes {
     if @long_note is not none { panic("no note follows a long one") }
     if note.length > sizes.region {

@@ -1,4 +1,5 @@
 // Indexes one region of a section that's in a file, so that each core can take a region of its own.
+import hint
 import ./dump { SectionFile, Unreadable, Window }
 import ./notes { Note, header_size, stride }
 
@@ -61,22 +62,48 @@ pub fn Region.new(
 // Adds the notes whose headers are in this piece, which starts at `next`, up to a truncated one.
 fn Region.add_piece(edit self, piece: [u8], section_size: Size, wanted: Wanted) {
   start = @next
-  last_header = piece.size - header_size
-  room = section_size - start - header_size
-  var at: Size = 0
-  while at <= last_header {
-    for line in 12..16 { piece.prefetch(at + line * 64) }
-    (note_type, length) = (piece.load_le32(at), piece.load_le32(at + 4))
-    if length > room - at { break }
-
-    if wanted.low_bytes[note_type % 256] and wanted.slots.get(note_type) is some(slot) {
-      @by_slot[slot].push(Note { offset: start + at, length })
+  var candidates: Candidates = [0; candidate_limit], at: Size = 0
+  loop {
+    (count, stop) = find_candidates(piece, at, section_size - start, wanted, edit candidates)
+    for found in candidates[..count] {
+      slot = wanted.slots.get(piece.load_le32(found)) else continue
+      @by_slot[slot].push(Note { offset: start + found, length: piece.load_le32(found + 4) })
     }
 
-    at += stride(length)
+    at = stop
+    if count < candidate_limit { break }
   }
 
   @next = start + at
+}
+
+const candidate_limit = 256
+
+type Candidates = [Size; candidate_limit]
+
+// Steps through the notes, and lists those whose type may be wanted until the list is full. Returns
+// how many it listed, and where it stopped. `room` is how much of the section is left at the
+// piece's start. No branch here depends on a type, as the processor couldn't predict it.
+fn find_candidates(
+  piece: [u8],
+  from: Size,
+  room: Size,
+  wanted: Wanted,
+  edit candidates: Candidates,
+) -> (Size, Size) {
+  hint.no_inline()
+  var count: Size = 0, at = from
+  while at <= piece.size - header_size and count < candidate_limit {
+    for line in 12..15 { piece.prefetch(at + line * 64) }
+    length = piece.load_le32(at + 4)
+    if length > room - header_size - at { break }
+
+    candidates[count] = at
+    count += Int(wanted.low_bytes[piece[at]])
+    at += stride(length)
+  }
+
+  (count, at)
 }
 
 // Only the notes before a region can say where its first note is. But bytes that aren't a header
