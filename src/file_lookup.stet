@@ -41,8 +41,10 @@ fn Batches.push(edit self, note: Note, sizes: Sizes) {
     @room_in_last = sizes.batch
   }
 
-  @batches[@batches.size - 1].push(note)
+  edit last = @batches[@batches.size - 1]
+  last.push(note)
   @room_in_last -= heading_weight + note.length
+  if @room_in_last <= 0 { last.shrink_to_fit() }
 }
 
 // A region's index, and the lines for its notes of the first type.

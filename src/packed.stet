@@ -30,6 +30,8 @@ pub inline fn PackedNotes.push(edit self, note: Note) {
   @count += 1
 }
 
+pub fn PackedNotes.shrink_to_fit(edit self) { @words.shrink_to_fit() }
+
 pub fn PackedNotes.unpack(self) -> List<Note> {
   var at = 0, offset: Size = 0
   List.filled_by(@count, _ => {
