@@ -32,9 +32,9 @@ pub fn typical_types(index: Index) -> List<u32> {
 // Fails, and times nothing, if the two lookups differ on any of the types.
 pub fn time_lookups(section: [u8], index: Index, types: [u32], time: Duration) -> Timings {
   require types.size > 0
-  tested claim succeeds == agree_on(section, index, types)
-  tested claim before timing.run(_, _) { agree_on(section, index, types) }
-  tested claim before timing.inputs<u32>(timed) { timed == types or timed == types[..1] }
+  claim succeeds == agree_on(section, index, types)
+  claim before timing.run(_, _) { agree_on(section, index, types) }
+  claim before timing.inputs<u32>(timed) { timed == types or timed == types[..1] }
 
   // Nothing is being timed yet, so these walks may share the machine.
   differing = parallel.find_where(types, wanted => index.lookup(wanted) != walk(section, wanted))

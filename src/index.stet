@@ -12,8 +12,8 @@ const recent_size = 256
 
 pub fn Index.new(section: [u8]) -> Index {
   // For any type, a lookup gives the walk's notes in the walk's order, and the same truncated note.
-  tested claim every wanted: u32 { result.lookup(wanted) == walk(section, wanted) }
-  tested claim never panics
+  claim every wanted: u32 { result.lookup(wanted) == walk(section, wanted) }
+  claim never panics
   claim terminates
 
   var by_type = Map<u32, PackedNotes>(), offset: Size = 0
@@ -26,8 +26,7 @@ pub fn Index.new(section: [u8]) -> Index {
     // This one loop keeps in step with the walks for all types at once.
     invariant every wanted: u32 {
       walk.given(section, wanted).after(passes).offset == offset
-        and walk.given(section, wanted).after(passes).notes
-          == (by_type.get(wanted)?.unpack() else [])
+        and walk.given(section, wanted).after(passes).notes == notes_of(by_type, wanted)
     }
 
     header = header_at(section, offset) else return Index { by_type, truncated_at: offset }
@@ -43,6 +42,10 @@ pub fn Index.new(section: [u8]) -> Index {
   }
 
   Index { by_type, truncated_at: none }
+}
+
+spec fn notes_of(by_type: Map<u32, PackedNotes>, wanted: u32) -> [Note] {
+  if by_type.get(wanted) is some(packed) { packed.notes } else { [] }
 }
 
 pub fn Index.lookup(self, wanted: u32) -> Found {
