@@ -1,6 +1,7 @@
 // Reads the notes section out of a dump.
 import cores
 import io
+import unix { Process }
 
 // Where the section is in a dump. With no length, it runs to the dump's end.
 pub data Extent { offset: Size, length: Size? }
@@ -85,16 +86,25 @@ pub type SectionFile {
   pub readonly size: Size,
 } where handles.size > 0
 
-const handle_count = 16
+// Each core needs file descriptors of its own too, so this takes few if there are few to be had.
+pub fn affordable_handles() -> Int {
+  :ok(limit, _) = Process.resource_limit(:files) else return 1
+  if limit >= 256 { 16 } else { 1 }
+}
 
 pub type Section = in_memory(List<u8>) | in_file(SectionFile)
 
 // Leaves the section in its file, unless it's small or comes through a pipe.
-pub fn open_section(path: Path, extent: Extent, small_size: Size = usual_piece_size) -> Section {
-  open_extent(path, extent, small_size) catch io.Error(e) { fail Unreadable.io(e) }
+pub fn open_section(
+  path: Path,
+  extent: Extent,
+  handle_count: Int,
+  small_size: Size = usual_piece_size,
+) -> Section {
+  open_extent(path, extent, handle_count, small_size) catch io.Error(e) { fail Unreadable.io(e) }
 }
 
-fn open_extent(path: Path, extent: Extent, small_size: Size) -> Section {
+fn open_extent(path: Path, extent: Extent, handle_count: Int, small_size: Size) -> Section {
   file = io.open(path)
   stat = file.stat()
   size = if stat.kind is :file { section_size(file, stat, extent) } else { 0 }
@@ -103,7 +113,7 @@ fn open_extent(path: Path, extent: Extent, small_size: Size) -> Section {
   }
 
   var handles: List<io.File> = [file]
-  while handles.size < handle_count {
+  for _ in 1..handle_count {
     // One handle is enough to get the answer.
     another = io.open(path) catch _ { break }
     if not another.stat().is_same_file(stat) { break }
@@ -119,10 +129,15 @@ pub fn SectionFile.read(self, job: Size, at: Size, edit into: [u8]) {
   require at + into.size <= @size
 
   file = @handles[job % @handles.size]
-
-  // This blocks its core, and costs less than file.read_at, which lets other tasks run.
-  count = file.handle.read(@offset + at, edit into) catch e { fail Unreadable.io(file.error(e)) }
-  if count < into.size { fail @changed() }
+  var filled: Size = 0
+  while filled < into.size {
+    // This blocks its core, and so costs less than file.read_at, which lets other tasks run.
+    match Disk.read_at(file.handle, @offset + at + filled, edit into[filled..]) {
+      :ok(0) => fail @changed()
+      :ok(count) => filled += count
+      :failed(reason) => fail Unreadable.io(file.error(reason))
+    }
+  }
 }
 
 // Fails if the dump was written to since it was opened, unless it grew, as one that's still being

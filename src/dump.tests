@@ -19,15 +19,20 @@ test "pieces past the end of the file aren't made up" {
 }
 
 fn open_in_file(extent: Extent) -> SectionFile {
-  :in_file(section) = take open_section("dump", extent, 2) else panic("it isn't small")
+  :in_file(section) =
+    take open_section("dump", extent, 3, small_size: 2) else panic("it isn't small")
   section
 }
 
 test "only a small section is read whole" {
   Fs.files["dump"] = copy "abcdef".bytes
-  expect open_section("dump", Extent { offset: 4, length: none }, 2) is :in_memory(['e', 'f'])
+  expect open_section("dump", Extent { offset: 4, length: none }, 3, small_size: 2)
+    is :in_memory(['e', 'f'])
   expect open_in_file(Extent { offset: 3, length: none }).size == 3
-  expect open_section("dump", Extent { offset: 1, length: 6 }, 2) fails :too_short(_, 6)
+  expect open_section("dump", Extent { offset: 1, length: 6 }, 3, small_size: 2) fails :too_short(
+    _,
+    6,
+  )
 }
 
 test "a window counts from the start of the section" {

@@ -1,21 +1,16 @@
 import system { FakeDisk, FakeStdout }
-import ./dump { Extent, open_section }
-import ./fixtures { Kind, Plan, header, note, plain_listing }
+import ./fixtures { Kind, Plan, header, in_file, note, plain_listing }
 import ./notes { walk }
 import ./sample
 
 with Fs, Disk, FileInfo, FileControl = FakeDisk.new()
 with Stdout, Console = FakeStdout.new()
 
-// Looks up the types in a section that has other bytes around it, and compares that with the walk.
+// Looks up the types in a file of this section, and compares that with the walk.
 fn expect_same_as_walk(bytes: [u8], types: [u32], sizes: Sizes) {
-  Fs.files["dump"] = concat(["abc", bytes, note(1, "outside")])
-  :in_file(section) = take open_section("dump", Extent { offset: 3, length: bytes.size }, 0) else {
-    expect bytes.is_empty()
-    return
-  }
+  if bytes.is_empty() { return }  // An empty section is never left in its file.
 
-  expect print_notes(section, types, sizes) == walk(bytes, 0).truncated_at
+  expect print_notes(in_file(bytes), types, sizes) == walk(bytes, 0).truncated_at
   lines = types.map(wanted => plain_listing(bytes, wanted, walk(bytes, wanted).notes))
   expect Stdout.out == lines.join("").bytes
 }

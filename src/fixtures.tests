@@ -1,6 +1,8 @@
 // Builds sections for tests, and works out what a lookup should find in them. It follows the format
 // by itself, and reads no section, so it can't share a mistake with the program.
 import codec
+import io
+import ./dump { Extent, SectionFile, open_section }
 import ./notes { Found, Note }
 
 pub fn header(note_type: u32, length: u32) -> List<u8> {
@@ -57,4 +59,12 @@ pub fn plain_listing(section: [u8], note_type: u32, notes: [Note]) -> Text {
       "type={note_type} offset={found.offset} length={found.length} payload={payload}\n"
     })
     .join("")
+}
+
+// Saves a section that isn't empty, with other bytes around it, and opens it as if it were large.
+pub fn in_file(section: [u8]) -> SectionFile {
+  io.save("dump", concat(["abc", section, note(1, "outside")]))
+  extent = Extent { offset: 3, length: section.size }
+  :in_file(file) = take open_section("dump", extent, 3, small_size: 0) else panic("it isn't empty")
+  file
 }

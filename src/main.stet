@@ -69,7 +69,7 @@ fn print_notes(path: Path, extent: Extent, types: [u32], walks: Bool) -> Size? {
     return print_from_memory(read_section(path, extent), none, types)
   }
 
-  match dump.open_section(path, extent) {
+  match dump.open_section(path, extent, dump.affordable_handles()) {
     :in_memory(section) => print_from_memory(section, Index(section), types)
     :in_file(section) => file_lookup.print_notes(section, types)
   }

@@ -1,18 +1,8 @@
 import system { FakeDisk }
-import ./dump { Extent, open_section }
-import ./fixtures { header, note }
+import ./fixtures { header, in_file, note }
 import ./sample
 
 with Fs, Disk, FileInfo, FileControl = FakeDisk.new()
-
-fn in_file(bytes: [u8]) -> SectionFile {
-  Fs.files["dump"] = bytes
-  :in_file(section) = take open_section("dump", Extent { offset: 0, length: none }, 0) else {
-    panic("it isn't empty")
-  }
-
-  section
-}
 
 fn region_of(bytes: [u8], types: [u32], first: Size, end: Size) -> Region {
   var window = Window(0)

@@ -15,6 +15,9 @@ expect_same_as_walk() {
 expect_same_as_walk sample 1 16 33 64 0 1
 expect_same_as_walk sample 64 1 --length 20000001
 
+# It doesn't need many file descriptors.
+(ulimit -n 24 && expect_same_as_walk sample 1 2)
+
 # The first note's payload is a whole sample, and the last note is truncated.
 { printf '\1\0\0\0\0\0\0\2'; cat sample sample; printf '\1\0\0\0\0\0\0\3'; cat sample; } > nested
 expect_same_as_walk nested 1 2 1
