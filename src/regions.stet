@@ -1,5 +1,4 @@
 // Indexes one region of a section that's in a file, so that each core can take a region of its own.
-import hint
 import ./dump { SectionFile, Unreadable, Window }
 import ./notes { Note, header_size, stride }
 
@@ -91,7 +90,6 @@ fn find_candidates(
   wanted: Wanted,
   edit candidates: Candidates,
 ) -> (Size, Size) {
-  hint.no_inline()
   var count: Size = 0, at = from
   while at <= piece.size - header_size and count < candidate_limit {
     for line in 12..15 { piece.prefetch(at + line * 64) }
