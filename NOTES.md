@@ -5,6 +5,7 @@
 - **How wide are a note's type and length, and in what byte order?** Each is taken to be 32 bits, little-endian, with the type first. The length counts the payload without its padding.
 - **Is a section that ends inside a header truncated?** It's taken to be, at that header's offset.
 - **Is a last note that lacks only its padding truncated?** It's taken to be whole, since its declared length doesn't run past the end.
+- **May the walk that `bench` times use several cores?** The spec calls it linear, so it's taken to visit each note in turn on one core. That's about half of the time of a `bench` of large dumps.
 
 ## Rules that must always hold
 1. For any dump and note type, the index gives me the same notes in the same order as the walk.
@@ -19,6 +20,7 @@
 - Type 0 and an empty payload are ordinary, so a run of zeros is a run of notes and doesn't end the section.
 - A section that `--offset` and `--length` put partly outside the dump is refused, and isn't shortened to fit.
 - A dump may come through a pipe, but then all of it is the section.
+- An indexed `lookup` reads a section of over 4 MiB while it prints. If a read fails, or the dump is written to or shrinks meanwhile, it exits with 2, and what it has printed can't be relied on. A dump that grows is taken to have been added to, and is read up to the size that it had at first.
 - A sample is the same for the same size. Its size is rounded down to a multiple of four, and one under eight bytes is empty.
 - `bench` times every regular file that's directly in the folder, whatever its name. It names each link, folder or device that it skips, and refuses a folder with no files.
 - `bench` times a truncated dump like any other, and that alone doesn't change its exit code.
