@@ -140,13 +140,13 @@ pub fn SectionFile.read(self, job: Size, at: Size, edit into: [u8]) {
   }
 }
 
-// Fails if the dump was written to since it was opened, unless it grew, as one that's still being
-// written does.
-pub fn SectionFile.check_unchanged(self) {
+// Whether the dump is larger than when it was opened. It may then have been added to, or have been
+// overwritten by a larger one. This fails if the dump was written to and hasn't grown.
+pub fn SectionFile.has_grown(self) -> Bool {
   now = @handles[0].stat() catch e { fail Unreadable.io(e) }
-  if now.size <= @stat.size and (now.size, now.modified) != (@stat.size, @stat.modified) {
-    fail @changed()
-  }
+  if now.size > @stat.size { return true }
+  if (now.size, now.modified) != (@stat.size, @stat.modified) { fail @changed() }
+  false
 }
 
 pub fn SectionFile.changed(self) -> Unreadable { :io(@handles[0].error(:changed)) }

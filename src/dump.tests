@@ -43,14 +43,15 @@ test "a window counts from the start of the section" {
   expect not window.has(0, 2) and not window.has(2, 5)
 }
 
-test "a dump that shrinks while it's open has changed, and one that grows hasn't" {
+test "a dump that shrinks while it's open has changed, and one that grows has only grown" {
   Fs.files["dump"] = copy "abcdef".bytes
   section = open_in_file(Extent { offset: 0, length: none })
+  expect not section.has_grown()
   io.open_to_write("dump").add("g")
-  section.check_unchanged()
+  expect section.has_grown()
 
   io.open_to_write("dump").resize(5)
   var window = Window(0)
   expect window.load(section, 0, 6) fails :io(io.Error { reason: :changed, .. })
-  expect section.check_unchanged() fails :io(io.Error { reason: :changed, .. })
+  expect section.has_grown() fails :io(io.Error { reason: :changed, .. })
 }

@@ -4,6 +4,7 @@
 import cores
 import ./dump { SectionFile, Window }
 import ./notes { Note }
+import ./output { Output }
 import ./packed { PackedNotes }
 import ./printout { Printout }
 import ./regions { Region, Sizes, Wanted, guess_first }
@@ -13,20 +14,35 @@ pub fn print_notes(section: SectionFile, types: [u32], sizes: Sizes = Sizes {}) 
   require types.size > 0
 
   query = Query { section, types, wanted: Wanted(types), sizes }
-  index = query.index_and_print_first()
-  for note_type in types[1..] {
-    query.print_batches(note_type, index.by_slot[query.wanted.slots[note_type]].batches)
+  answer = query.answer(Output.stdout())
+
+  // A dump that was only added to gives the same answer again.
+  if section.has_grown() {
+    again = query.answer(Output.hidden())
+    if again.output.checksum != answer.output.checksum { fail section.changed() }
   }
 
-  section.check_unchanged()
-  if index.next < section.size { index.next } else { none }
+  answer.truncated_at
 }
 
 type Query { section: read SectionFile, types: [u32], wanted: Wanted, sizes: Sizes }
 
+data Answer { output: Output, truncated_at: Size? }
+
+fn Query.answer(self, take output: Output) -> Answer {
+  FileIndex { by_slot, next, output: first_printed } = take @index_and_print_first(output)
+  var printed = first_printed
+  for note_type in @types[1..] {
+    printed = @print_batches(note_type, by_slot[@wanted.slots[note_type]].batches, printed)
+  }
+
+  Answer { output: printed, truncated_at: if next < @section.size { next } else { none } }
+}
+
 type FileIndex {
   by_slot: List<Batches>,
-  next: Size,  // The offset of the first note that isn't indexed.
+  next: Size,      // The offset of the first note that isn't indexed.
+  output: Output,  // This has had the first type's notes that come before that one.
 }
 
 // One type's notes in the section's order, cut into jobs for printing.
@@ -50,11 +66,11 @@ fn Batches.push(edit self, note: Note, sizes: Sizes) {
 // A region's index, and the lines for its notes of the first type.
 data Indexed { region: Region, printout: Printout }
 
-fn Query.index_and_print_first(self) -> FileIndex {
+fn Query.index_and_print_first(self, take output: Output) -> FileIndex {
   cores.fold(
     List.filled_by(@section.size.ceil_div(@sizes.region), job => job),
     :in_order,
-    FileIndex { by_slot: List.filled(@wanted.slots.size, Batches {}), next: 0 },
+    FileIndex { by_slot: List.filled(@wanted.slots.size, Batches {}), next: 0, output },
     job => (job, @index_from_guess(job)),
     (edit index, take done) => {
       (job, guessed) = take done
@@ -108,24 +124,30 @@ fn Query.index_region(self, edit window: Window, first: Size, end: Size) -> Inde
 fn Query.accept(self, edit index: FileIndex, indexed: Indexed) {
   require indexed.region.first == index.next
 
-  indexed.printout.print(@section)
+  indexed.printout.print(@section, edit index.output)
   for slot, found in indexed.region.by_slot {
     for note in found { index.by_slot[slot].push(note, @sizes) }
   }
 
   index.next = indexed.region.next
+  index.output.mark(index.next)
 }
 
-fn Query.print_batches(self, note_type: u32, batches: [PackedNotes]) {
-  _ = cores.fold(
+fn Query.print_batches(
+  self,
+  note_type: u32,
+  batches: [PackedNotes],
+  take output: Output,
+) -> Output {
+  cores.fold(
     List.filled_by(batches.size, job => job),
     :in_order,
-    0,
+    output,
     job => {
       var window = Window(job), printout = Printout { note_type }
       printout.add(@section, edit window, batches[job].unpack(), @sizes)
       printout
     },
-    (edit _, take printout) => printout.print(@section),
+    (edit printed, take printout) => printout.print(@section, edit printed),
   )
 }

@@ -1,5 +1,6 @@
+import io
 import system { FakeDisk, FakeStdout }
-import ./fixtures { Kind, Plan, header, in_file, note, plain_listing }
+import ./fixtures { Kind, Plan, dump_around, header, in_file, note, plain_listing }
 import ./notes { walk }
 import ./sample
 
@@ -11,8 +12,11 @@ fn expect_same_as_walk(bytes: [u8], types: [u32], sizes: Sizes) {
   if bytes.is_empty() { return }  // An empty section is never left in its file.
 
   expect print_notes(in_file(bytes), types, sizes) == walk(bytes, 0).truncated_at
-  lines = types.map(wanted => plain_listing(bytes, wanted, walk(bytes, wanted).notes))
-  expect Stdout.out == lines.join("").bytes
+  expect Stdout.out == walk_listing(bytes, types).bytes
+}
+
+fn walk_listing(bytes: [u8], types: [u32]) -> Text {
+  types.map(wanted => plain_listing(bytes, wanted, walk(bytes, wanted).notes)).join("")
 }
 
 data TinySizes { region: u8, piece: u8, lead_in: u8, batch: u8 }
@@ -49,4 +53,89 @@ test "it prints what the walk finds in a sample" {
   var bytes = List<u8>()
   sample.write_section(100_000, one => bytes.extend(one))
   expect_same_as_walk(bytes, [1, 16, 33, 64, 0], Sizes { region: 16_384, piece: 5000, batch: 2000 })
+}
+
+// After the lookup's first few writes, the section is written over in place, and the dump grows.
+data Change { writes_before: Int, new_section: List<u8> }
+
+// A reader of the output who makes that change.
+shared type Meddler { change: Change, dump: io.File, out: List<u8> = [] }
+
+Meddler is Stdout {
+  forward write, flush
+
+  fn write_unbuffered(edit self, data: [u8], _more_ms: Int) -> Stdout.write_unbuffered {
+    if @change.writes_before == 0 {
+      @dump.write_at(0, dump_around(@change.new_section) + note(1, "more")) catch e { panic("{e}") }
+    }
+
+    @change.writes_before -= 1
+    @out.extend(data)
+    :done
+  }
+}
+
+// Returns what was printed, and the truncated note.
+fn meddled_lookup(bytes: [u8], types: [u32], sizes: Sizes, change: Change) -> (Text, Size?) {
+  section = in_file(bytes)
+  with Stdout = (Meddler { change, dump: io.open_to_write("dump") }) {
+    truncated_at = print_notes(section, types, sizes)
+    (Stdout.out.utf8_lossy(), truncated_at)
+  }
+}
+
+const small_sizes = Sizes { region: 64, piece: 32, lead_in: 16, batch: 64 }
+
+test "a dump that's overwritten by a larger one during a lookup is refused" {
+  bytes = note(1, "old!").repeat(1000)
+  new_section = each(List.filled(bytes.size, u8(0)), note(1, "new!").repeat(1000))
+  change = Change { writes_before: each(0, 100, 200), new_section }
+  expect meddled_lookup(bytes, [1, 1], small_sizes, change) fails :io(io.Error {
+    reason: :changed,
+    ..,
+  })
+}
+
+test "so it is if the notes that differ weren't printed, but lie in other places" {
+  bytes = note(2, "").repeat(30) + note(1, "")
+  change = Change { writes_before: 0, new_section: note(2, "abcd").repeat(20) + note(1, "") }
+  expect meddled_lookup(bytes, [1], small_sizes, change) fails :io(io.Error {
+    reason: :changed,
+    ..,
+  })
+}
+
+test "a dump that's added to is read up to the size that it had" (
+  plan: Plan,
+  kinds: [Kind; 3],
+  tiny: TinySizes,
+  writes_before: u8,
+) {
+  bytes = note(kinds[0].note_type, "") + plan.section()
+  types = kinds.map(kind => kind.note_type)
+  change = Change { writes_before: writes_before % 4, new_section: bytes }
+  expect meddled_lookup(bytes, types, tiny.sizes(), change)
+    == (walk_listing(bytes, types), walk(bytes, 0).truncated_at)
+}
+
+test "a dump that's overwritten never gives an answer that's right for neither version" (
+  plan: Plan,
+  damage: List<(u16, u8)>,
+  tiny: TinySizes,
+  writes_before: u8,
+) {
+  bytes = note(1, "a") + plan.section() + note(1, "b")
+  var new_section = copy bytes
+  for (at, byte) in damage { new_section[Int(at) % bytes.size] = byte }
+
+  change = Change { writes_before: writes_before % 4, new_section }
+  answer = meddled_lookup(bytes, [1, 0, 1], tiny.sizes(), change) catch dump.Unreadable(e) {
+    expect e is :io(io.Error { reason: :changed, .. })
+    expect new_section != bytes
+    return
+  }
+
+  expect [bytes, new_section].any(version => {
+    answer == (walk_listing(version, [1, 0, 1]), walk(version, 0).truncated_at)
+  })
 }

@@ -61,9 +61,11 @@ pub fn plain_listing(section: [u8], note_type: u32, notes: [Note]) -> Text {
     .join("")
 }
 
+pub fn dump_around(section: [u8]) -> List<u8> { concat(["abc", section, note(1, "outside")]) }
+
 // Saves a section that isn't empty, with other bytes around it, and opens it as if it were large.
 pub fn in_file(section: [u8]) -> SectionFile {
-  io.save("dump", concat(["abc", section, note(1, "outside")]))
+  io.save("dump", dump_around(section))
   extent = Extent { offset: 3, length: section.size }
   :in_file(file) = take open_section("dump", extent, 3, small_size: 0) else panic("it isn't empty")
   file

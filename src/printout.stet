@@ -1,10 +1,10 @@
 // The lines for some notes of a section that's in a file. Any core can make them, and they're
 // printed in their turn.
 import codec
-import io
 import ./dump { SectionFile, Window }
 import ./listing
 import ./notes { Note, header_size }
+import ./output { Output }
 import ./regions { Sizes }
 
 pub data Printout {
@@ -49,8 +49,8 @@ pub fn Printout.add(
   }
 }
 
-pub fn Printout.print(self, section: SectionFile) {
-  if not @text.is_empty() { io.write_stdout(@text) }
+pub fn Printout.print(self, section: SectionFile, edit output: Output) {
+  output.write(@text)
   note = @long_note else return
 
   var window = Window(0), text = ""
@@ -63,7 +63,7 @@ pub fn Printout.print(self, section: SectionFile) {
     window.load(section, at, end)
     codec.add_hex(edit text, window.bytes(at, end))
     if end == end_of(note) { text.push('\n') }
-    io.write_stdout(text)
+    output.write(text)
     text.clear()
   }
 }

@@ -1,3 +1,4 @@
+import io
 import system { FakeDisk, FakeStdout }
 import ./fixtures { in_file, note }
 
@@ -9,7 +10,8 @@ fn print_first(bytes: [u8], length: u32, sizes: Sizes) {
   section = in_file(bytes)
   var window = Window(0), printout = Printout { note_type: 1 }
   printout.add(section, edit window, [Note { offset: 0, length }], sizes)
-  printout.print(section)
+  var output = Output.stdout()
+  printout.print(section, edit output)
 }
 
 // The note is a long one by the second of these.

@@ -31,11 +31,27 @@ expect_same_as_walk nested 2 1 --offset 8
 [ "$(cat code)" = 3 ]
 grep -q 'the output is incomplete' err
 
-# The lookup can't finish until its output is read, and the dump is written to before then.
-{ "$PROGRAM" lookup sample 1 2> err || echo $? > code; } | {
-  head -c 1 > /dev/null
-  touch -t 200101010000 sample
-  cat > /dev/null
+# A lookup can't finish until its output is read, and this runs a command before then.
+look_up_during() {
+  echo 0 > code
+  { "$PROGRAM" lookup sample 1 2> err || echo $? > code; } | {
+    dd bs=1 count=1 2> /dev/null
+    "$@"
+    cat
+  } | cksum > actual
 }
+
+add_to_sample() { cat nested >> sample; }
+"$PROGRAM" lookup --walk sample 1 | cksum > expected
+look_up_during add_to_sample
+[ "$(cat code)" = 0 ]
+cmp expected actual
+
+look_up_during touch -t 200101010000 sample
+[ "$(cat code)" = 2 ]
+grep -q 'changed' err
+
+"$PROGRAM" sample 64M > sample
+look_up_during dd if=/dev/zero of=sample bs=1048576 count=70 conv=notrunc status=none
 [ "$(cat code)" = 2 ]
 grep -q 'changed' err
