@@ -28,7 +28,14 @@ fn read_extent(file: io.File, extent: Extent, piece_size: Size) -> List<u8> {
   stat = file.stat()
   if not extent.is_whole() {
     size = section_size(file, stat, extent)
-    return read_in_pieces(file, extent.offset, size, piece_size) else fail file.error(:changed)
+    part = read_in_pieces(file, extent.offset, size, piece_size) else fail file.error(:changed)
+
+    // A dump that was only added to reads the same again.
+    if file.stat() != stat and read_in_pieces(file, extent.offset, size, piece_size) != part {
+      fail file.error(:changed)
+    }
+
+    return part
   }
 
   if stat.kind is :file and stat.size > piece_size {

@@ -1,8 +1,10 @@
+import sim
 import system { FakeDisk }
+import tasks
+import server/scenarios { CommandResult, run_command, write_file }
 
-with Fs, Disk, FileInfo, FileControl = FakeDisk.new()
-
-test "a section is the same whatever pieces it's read in" (dump: List<u8>, cut: u8, piece: u8) {
+test "a section is the same whatever pieces it's read in" (dump: List<u8>, cut: u8, piece: u8)
+    with Fs, Disk, FileInfo, FileControl = FakeDisk.new() {
   Fs.files["dump"] = dump
   piece_size = 1 + piece % 5
   expect read_extent(io.open("dump"), Extent { offset: 0, length: none }, piece_size) == dump
@@ -13,7 +15,8 @@ test "a section is the same whatever pieces it's read in" (dump: List<u8>, cut: 
     == dump[offset..offset + length]
 }
 
-test "pieces past the end of the file aren't made up" {
+test "pieces past the end of the file aren't made up"
+    with Fs, Disk, FileInfo, FileControl = FakeDisk.new() {
   Fs.files["dump"] = List.filled(40, u8(1))
   expect read_in_pieces(io.open("dump"), 1, 40, each(1, 3, 40)) is none
 }
@@ -24,7 +27,7 @@ fn open_in_file(extent: Extent) -> SectionFile {
   section
 }
 
-test "only a small section is read whole" {
+test "only a small section is read whole" with Fs, Disk, FileInfo, FileControl = FakeDisk.new() {
   Fs.files["dump"] = copy "abcdef".bytes
   expect open_section("dump", Extent { offset: 4, length: none }, 3, small_size: 2)
     is :in_memory(['e', 'f'])
@@ -35,7 +38,8 @@ test "only a small section is read whole" {
   )
 }
 
-test "a window counts from the start of the section" {
+test "a window counts from the start of the section"
+    with Fs, Disk, FileInfo, FileControl = FakeDisk.new() {
   Fs.files["dump"] = copy "abcdef".bytes
   var window = Window(each(0, 99))
   window.load(open_in_file(Extent { offset: 1, length: 4 }), 1, 4)
@@ -43,7 +47,8 @@ test "a window counts from the start of the section" {
   expect not window.has(0, 2) and not window.has(2, 5)
 }
 
-test "a dump that shrinks while it's open has changed, and one that grows has only grown" {
+test "a dump that shrinks while it's open has changed, and one that grows has only grown"
+    with Fs, Disk, FileInfo, FileControl = FakeDisk.new() {
   Fs.files["dump"] = copy "abcdef".bytes
   section = open_in_file(Extent { offset: 0, length: none })
   expect not section.has_grown()
@@ -54,4 +59,35 @@ test "a dump that shrinks while it's open has changed, and one that grows has on
   var window = Window(0)
   expect window.load(section, 0, 6) fails :io(io.Error { reason: :changed, .. })
   expect section.has_grown() fails :io(io.Error { reason: :changed, .. })
+}
+
+// A program that prints a part of the dump, which it reads two bytes at a time.
+fn print_part() -> u8 {
+  part = read_extent(io.open("dump"), Extent { offset: 1, length: 6 }, 2) catch _ { return 2 }
+  Stdout.write(part)
+  0
+}
+
+test "a section that's read into memory never mixes two versions of a dump" with scenarios {
+  scenarios.run(print_part, autostart: false, () => {
+    write_file("dump", "abcdefgh")
+    operation = each(1..=12)
+    later = each("ABCDEFGH", "ABCDEFGHIJ", "abcdefghij")
+    (result, change) = sim.pause_at_file_operation(
+      operation,
+      1m,
+      () => run_command(""),
+      _ => {
+        _ = tasks.sleep(1s)  // The change gets a later time.
+        write_file("dump", later)
+      },
+    )
+
+    if operation == 12 { expect change is none }  // So no operation was left out.
+    if later == "abcdefghij" {
+      expect result == CommandResult { stdout: "bcdefg" }
+    } else {
+      expect (result.exit_code, result.stdout[..]) is (0, "bcdefg") | (0, "BCDEFG") | (2, "")
+    }
+  })
 }
