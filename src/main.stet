@@ -90,7 +90,7 @@ fn print_from_memory(section: [u8], index: Index?, types: [u32]) -> Size? {
 }
 
 // Goes from the smallest dump to the largest, and carries on past any that it can't time.
-fn bench_folder(folder: Path, options: Bench) -> u8 {
+fn bench_folder(folder: Path, options: Bench, build_index: fn([u8]) -> Index) -> u8 {
   entries = io.list(folder) catch e { return io.report(exit_bad_input, "notes: {e}") }
   for entry in entries {
     if entry.stat.kind is not :file { Log.line("notes: skipped {entry.name}: not a regular file") }
@@ -103,7 +103,7 @@ fn bench_folder(folder: Path, options: Bench) -> u8 {
 
   var exit_code: u8 = 0
   for entry in dumps {
-    summary = bench_dump(folder, entry.name, options) catch failure {
+    summary = bench_dump(folder, entry.name, options, build_index) catch failure {
       code = match failure {
         dump.Unreadable(e) => io.report(exit_bad_input, "notes: {e}")
         bench.Disagreement(e) => io.report(exit_disagreed, "notes: {entry.name}: not timed: {e}")
@@ -119,12 +119,12 @@ fn bench_folder(folder: Path, options: Bench) -> u8 {
   exit_code
 }
 
-fn bench_dump(folder: Path, name: Str, options: Bench) -> Summary {
+fn bench_dump(folder: Path, name: Str, options: Bench, build_index: fn([u8]) -> Index) -> Summary {
   extent = Extent { offset: options.offset.bytes, length: options.length?.bytes }
   section = read_section("{folder}/{name}", extent)
 
   started = FineClock.nanos()
-  index = Index(section)
+  index = build_index(section)
   build_ns = F64(FineClock.nanos() - started)
 
   chosen = options.types.map(wanted => wanted.number)
@@ -140,10 +140,10 @@ fn bench_dump(folder: Path, name: Str, options: Bench) -> Summary {
   }
 }
 
-fn run(command: Command) -> u8 {
+fn run(command: Command, build_index: fn([u8]) -> Index) -> u8 {
   match command {
     :lookup(file, types, options) => lookup(file.path(), types, options)
-    :bench(folder, options) => bench_folder(folder.path(), options)
+    :bench(folder, options) => bench_folder(folder.path(), options, build_index)
     :sample(size) => {
       io.with_stdout(add => sample.write_section(size.bytes, add))
       0
@@ -151,9 +151,12 @@ fn run(command: Command) -> u8 {
   }
 }
 
-fn main() -> u8 {
+fn main() -> u8 { main_with(Index.new) }
+
+// The real index never disagrees with the walk, so tests give `bench` a faulty one to build.
+fn main_with(build_index: fn([u8]) -> Index) -> u8 {
   command = cli.read<Command>("notes") catch e { return cli.report(e) }
-  run(command) catch e {
+  run(command, build_index) catch e {
     if e.reason is :closed { return exit_pipe_closed }
     io.report(exit_output_lost, "notes: the output is incomplete: {e}")
   }

@@ -1,4 +1,5 @@
 // These tests run the real main on a simulated machine.
+import file_details
 import server/scenarios { CommandResult, run_command, start_command, write_file }
 import ./fixtures { header, note }
 
@@ -108,6 +109,58 @@ test "bench takes the types and the section's place, and goes on past a bad dump
       exit_code: 2,
       stdout: untimed_summary("b: 8 B, 1 note", "7, 1"),
       stderr: "notes: \"dumps/a\": the section doesn't fit in this 1-byte dump\n",
+    }
+  })
+}
+
+// It loses a section's last eight bytes if they're a note of type 13, or the header of one.
+fn faulty_index(section: [u8]) -> Index {
+  Index(if section.le32(section.size - 8) == 13 { section[..section.size - 8] } else { section })
+}
+
+fn with_faulty_index(scene: fn()) {
+  scenarios.run(() => main_with(faulty_index), autostart: false, scene)
+}
+
+test "bench gives no timing for a dump on which the lookups disagree, goes on, and exits with 4"
+    with scenarios {
+  // The index loses a note of a type that's listed, or else the truncated note.
+  (ending, named_type) = each((note(13, ""), 13), (header(13, 1), 1))
+  with_faulty_index(() => {
+    write_file("dumps/a", note(1, ""))
+    write_file("dumps/b", note(1, "") + ending)
+    write_file("dumps/c", note(1, "").repeat(3))
+    expect run_command("bench dumps --type 1 --type 13") == CommandResult {
+      exit_code: 4,
+      stdout: untimed_summary("a: 8 B, 1 note", "1, 13")
+        + untimed_summary("c: 24 B, 3 notes", "1, 13"),
+      stderr: "notes: b: not timed: the walk and the index disagree on type {named_type}\n",
+    }
+  })
+}
+
+test "bench exits with 4 even if it also met a dump that it couldn't read" with scenarios {
+  with_faulty_index(() => {
+    write_file("dumps/a", "x")
+    write_file("dumps/b", note(13, "") + note(13, ""))
+    expect run_command("bench dumps --length 16") == CommandResult {
+      exit_code: 4,
+      stderr: "notes: \"dumps/a\": the section doesn't fit in this 1-byte dump\n"
+        + "notes: b: not timed: the walk and the index disagree on type 13\n",
+    }
+  })
+}
+
+test "or if it meets that dump afterward" with scenarios {
+  with_faulty_index(() => {
+    write_file("dumps/a", note(13, "") + note(13, ""))
+    write_file("dumps/b", note(1, "").repeat(3))
+    scenarios.main_host()
+      .run_function(() => file_details.chmod("dumps/b", 0) catch e { panic("{e}") })
+    expect run_command("bench dumps") == CommandResult {
+      exit_code: 4,
+      stderr: "notes: a: not timed: the walk and the index disagree on type 13\n"
+        + "notes: \"dumps/b\": access is denied\n",
     }
   })
 }
