@@ -34,24 +34,32 @@ pub fn time_lookups(section: [u8], index: Index, types: [u32], time: Duration) -
   require types.size > 0
   claim succeeds == agree_on(section, index, types)
   claim before timing.run(_, _) { agree_on(section, index, types) }
-  claim before timing.inputs<u32>(timed) { timed == types or timed == types[..1] }
+
+  // Both times are for all the types. Only the first round is a warm-up, and `timing.run` doesn't
+  // count that one.
+  claim timing.run.calls.size <= 1
+  claim never uses timing.Bench.time except [timing.run, warm_up, time_round]
+  claim before warm_up(_, _, _, _, _) { not warm_up called and not time_round called }
+  claim before time_round(_, timed_section, timed_index, inputs) {
+    timed_section == section
+      and identical(timed_index, index)
+      and any timing.inputs<u32>(timed) returned made { timed == types and identical(made, inputs) }
+  }
 
   // Nothing is being timed yet, so these walks may share the machine.
   differing = parallel.find_where(types, wanted => index.lookup(wanted) != walk(section, wanted))
   if differing is some(at) { fail Disagreement { note_type: types[at] } }
 
-  // The first round only warms up, and isn't counted. A walk reads the same memory whatever the
-  // type, so one is enough there.
   all_types = timing.inputs(types)
   first_type = timing.inputs(types[..1])
   var is_warm = false
   report = timing.run(timing.Options { time_per_case: time }, (edit bench) => {
-    bench.time(
-      "walk",
-      if is_warm { all_types } else { first_type },
-      wanted => walk(section, wanted),
-    )
-    bench.time("index", all_types, wanted => index.lookup(wanted))
+    if is_warm {
+      time_round(edit bench, section, index, all_types)
+    } else {
+      warm_up(edit bench, section, index, first_type, all_types)
+    }
+
     is_warm = true
   })
 
@@ -59,6 +67,26 @@ pub fn time_lookups(section: [u8], index: Index, types: [u32], time: Duration) -
     walk: report.get("walk") else panic("the walk was timed"),
     index: report.get("index") else panic("the index was timed"),
   }
+}
+
+// A walk reads the same memory whatever the type, so one type is enough to warm it up.
+fn warm_up(
+  edit bench: timing.Bench,
+  section: [u8],
+  index: Index,
+  first_type: timing.Inputs<u32>,
+  all_types: timing.Inputs<u32>,
+) {
+  bench.time("walk", first_type, wanted => walk(section, wanted))
+  bench.time("index", all_types, wanted => index.lookup(wanted))
+}
+
+fn time_round(edit bench: timing.Bench, section: [u8], index: Index, types: timing.Inputs<u32>) {
+  claim before timing.Bench.time<u32>(_, _, inputs, _) { identical(inputs, types) }
+  claim timing.Bench.time(name: "walk") called and timing.Bench.time(name: "index") called
+
+  bench.time("walk", types, wanted => walk(section, wanted))
+  bench.time("index", types, wanted => index.lookup(wanted))
 }
 
 pub spec fn agree_on(section: [u8], index: Index, types: [u32]) -> Bool {

@@ -31,3 +31,29 @@ test "the first of several types that they disagree on is the one that's named" 
   wrong = Index(note(1, "") + note(2, "") + note(3, ""))
   expect time_lookups(note(1, ""), wrong, [1, 3, 2], 1ms) fails Disagreement { note_type: 3 }
 }
+
+// Each reading takes a nanosecond, and otherwise it only moves when a test moves it.
+shared type ManualClock { now: Int = 0 }
+
+ManualClock is FineClock {
+  fn nanos(edit self) -> Int {
+    @now += 1
+    @now
+  }
+}
+
+// The claims of time_lookups rest on this.
+test "the library doesn't count the first round" with FineClock = ManualClock {} {
+  inputs = timing.inputs([1])
+  var cost = 1_000_000
+  report = timing.run(timing.Options { time_per_case: 1ms, rounds: 10 }, (edit bench) => {
+    bench.time("case", inputs, input => {
+      FineClock.now += cost
+      input
+    })
+
+    cost = 10_000
+  })
+
+  expect report.cases[0].samples_ns.all(sample => 10_000.0 <= sample < 10_010.0)
+}

@@ -11,6 +11,13 @@ import ./notes
 import ./sample
 import ./summary { Summary }
 
+// A summary shows the times that were just taken, and lists the types that they were taken for.
+claim before Summary.lines(summary) {
+  last bench.time_lookups(_, _, types, _) returned timings
+    and types == summary.types
+    and identical(timings, summary.timings)
+}
+
 const exit_truncated: u8 = 1
 const exit_bad_input: u8 = 2
 const exit_output_lost: u8 = 3
