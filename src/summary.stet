@@ -2,6 +2,7 @@
 import printf
 import extra/timing
 import ./bench { Timings }
+import ./verdict { Verdict, judge }
 
 pub data Summary {
   name: Text,
@@ -14,6 +15,17 @@ pub data Summary {
 }
 
 pub fn Summary.lines(self) -> List<Text> {
+  // The line for the speedup says when the difference can't be told from noise, and has no figure.
+  claim result.size == 6
+  claim if judge(@timings) is :noise {
+    result[5] == "  speedup  the difference can't be told from noise"
+  }
+
+  claim if judge(@timings) is :too_quick {
+    result[5]
+      == "  speedup  the difference can't be told from noise, as a lookup is too quick to measure"
+  }
+
   name = printf.replace_control_chars(@name)
   size = printf.format_size(@section_size, :binary)
   ending = if @truncated_at is some(offset) {
@@ -28,7 +40,7 @@ pub fn Summary.lines(self) -> List<Text> {
     "  build    {time_text(@build_ns).pad_start(8)} once, for the index",
     "  walk     {case_text(@timings.walk, @section_size)}",
     "  index    {case_text(@timings.index, @section_size)}",
-    "  speedup  {speedup_text(@timings)}",
+    "  speedup  {speedup_text(judge(@timings))}",
   ]
 }
 
@@ -43,26 +55,14 @@ fn case_text(case: timing.Case, section_size: Size) -> Text {
 }
 
 // A ratio that may be noise isn't printed, so that nobody quotes it.
-fn speedup_text(timings: Timings) -> Text {
-  if timings.index.is_too_short()
-      and at_most(timings.index).compare(timings.walk) is :faster(ratio) {
-    return "at least {figure(ratio)}x: the index is faster"
-  }
-
-  match timings.index.compare(timings.walk) {
+fn speedup_text(verdict: Verdict) -> Text {
+  match verdict {
     :faster(ratio) => "{figure(ratio)}x: the index is faster"
+    :at_least(ratio) => "at least {figure(ratio)}x: the index is faster"
     :slower(ratio) => "{figure(ratio)}x: the index is slower"
-    :inconclusive(_) => "the difference can't be told from noise"
-    :too_short => "the difference can't be told from noise, as a lookup is too quick to measure"
+    :noise => "the difference can't be told from noise"
+    :too_quick => "the difference can't be told from noise, as a lookup is too quick to measure"
   }
-}
-
-// An upper bound on a case that's too quick to measure, so that it can still be told from a slow
-// one.
-fn at_most(case: timing.Case) -> timing.Case {
-  least_measurable = 2.0 * case.overhead_ns
-  samples_ns = case.samples_ns.map(sample => max(sample, least_measurable))
-  timing.Case { ..case, samples_ns, overhead_ns: 0.0 }
 }
 
 const time_units: List<Text> = ["ns", "us", "ms", "s"]
