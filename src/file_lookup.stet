@@ -3,6 +3,7 @@
 // output needn't wait. The other types' payloads are then read back from where the index says.
 import cores
 import ./dump { SectionFile, Window }
+import ./listing { Answer }
 import ./notes { Note }
 import ./output { Output }
 import ./packed { PackedNotes }
@@ -26,8 +27,6 @@ pub fn print_notes(section: SectionFile, types: [u32], sizes: Sizes = Sizes {}) 
 }
 
 type Query { section: read SectionFile, types: [u32], wanted: Wanted, sizes: Sizes }
-
-data Answer { output: Output, truncated_at: Size? }
 
 fn Query.answer(self, take output: Output) -> Answer {
   FileIndex { by_slot, next, output: first_printed } = take @index_and_print_first(output)

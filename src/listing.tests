@@ -1,11 +1,14 @@
+import system { FakeStdout }
 import ./fixtures { Kind, Plan, note, plain_listing }
 import ./notes { walk }
 
+with Stdout, Console = FakeStdout.new()
+
 fn expect_plain_listing(section: [u8], wanted: u32) {
   found = walk(section, wanted).notes
-  var written = List<u8>()
-  write_notes(section, wanted, found, bytes => written.extend(bytes))
-  expect written == plain_listing(section, wanted, found).bytes
+  var output = Output.stdout()
+  write_notes(section, wanted, found, edit output)
+  expect Stdout.out == plain_listing(section, wanted, found).bytes
 }
 
 test "notes are listed as they would be one at a time" (plan: Plan, wanted: Kind) {

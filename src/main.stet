@@ -6,8 +6,8 @@ import ./bench
 import ./dump { Extent, read_section }
 import ./file_lookup
 import ./index { Index }
-import ./listing
-import ./notes
+import ./lookup { print_from_memory }
+import ./output { Output }
 import ./sample
 import ./summary { Summary }
 
@@ -55,7 +55,7 @@ type NoteTypes = List<NoteType> where it.size > 0
 // This is split into 100 rounds, and any shorter ones would mostly time the clock itself.
 type BenchTime = Duration where it >= 10ms, "has to be at least 10ms"
 
-fn lookup(path: Path, types: [NoteType], options: Lookup) -> u8 {
+fn lookup_dump(path: Path, types: [NoteType], options: Lookup) -> u8 {
   extent = Extent { offset: options.offset.bytes, length: options.length?.bytes }
   truncated_at = print_notes(
     path,
@@ -73,27 +73,13 @@ fn lookup(path: Path, types: [NoteType], options: Lookup) -> u8 {
 // Returns the offset of the truncated note, if there is one.
 fn print_notes(path: Path, extent: Extent, types: [u32], walks: Bool) -> Size? {
   if walks {
-    return print_from_memory(read_section(path, extent), none, types)
+    return print_from_memory(read_section(path, extent), types, true, Output.stdout()).truncated_at
   }
 
   match dump.open_section(path, extent, dump.affordable_handles()) {
-    :in_memory(section) => print_from_memory(section, Index(section), types)
+    :in_memory(section) => print_from_memory(section, types, false, Output.stdout()).truncated_at
     :in_file(section) => file_lookup.print_notes(section, types)
   }
-}
-
-// Walks the section for each type if there's no index.
-fn print_from_memory(section: [u8], index: Index?, types: [u32]) -> Size? {
-  var truncated_at: Size? = none
-  io.with_stdout(add => {
-    for wanted in types {
-      found = index?.lookup(wanted) else notes.walk(section, wanted)
-      listing.write_notes(section, wanted, found.notes, add)
-      truncated_at = found.truncated_at
-    }
-  })
-
-  truncated_at
 }
 
 // Goes from the smallest dump to the largest, and carries on past any that it can't time.
@@ -149,7 +135,7 @@ fn bench_dump(folder: Path, name: Str, options: Bench, build_index: fn([u8]) -> 
 
 fn run(command: Command, build_index: fn([u8]) -> Index) -> u8 {
   match command {
-    :lookup(file, types, options) => lookup(file.path(), types, options)
+    :lookup(file, types, options) => lookup_dump(file.path(), types, options)
     :bench(folder, options) => bench_folder(folder.path(), options, build_index)
     :sample(size) => {
       io.with_stdout(add => sample.write_section(size.bytes, add))

@@ -64,7 +64,7 @@ pub fn Note.payload(self, section: [u8]) -> [u8] {
 // Finds the notes of one type by visiting every note in turn.
 pub fn walk(section: [u8], wanted: u32) -> Found {
   // It finds just the notes of this type that come before the first truncated one, in order.
-  claim result.notes.map(note => Int(note.offset)) == offsets_of_type(section, 0, wanted)
+  claim result.notes == notes_of_type(section, 0, wanted)
   claim every note in result.notes { note.length == declared_length(section, note.offset) }
   claim result.truncated_at == first_truncated(section, 0)
 
@@ -85,8 +85,7 @@ pub fn walk(section: [u8], wanted: u32) -> Found {
 
   var notes = List<Note>(), offset: Size = 0
   while offset < section.size {
-    invariant notes.map(note => Int(note.offset)) + offsets_of_type(section, offset, wanted)
-      == offsets_of_type(section, 0, wanted)
+    invariant notes + notes_of_type(section, offset, wanted) == notes_of_type(section, 0, wanted)
     invariant first_truncated(section, offset) == first_truncated(section, 0)
     invariant every note in notes { note.offset + 8 + note.length <= min(offset, section.size) }
 
@@ -123,11 +122,13 @@ pub spec fn first_truncated(section: [u8], offset: Int) -> Int? {
   first_truncated(section, next_offset(section, offset))
 }
 
-// The offsets of one type's notes, from this note on, up to the first one that isn't whole.
-pub spec fn offsets_of_type(section: [u8], offset: Int, wanted: u32) -> [Int] {
+// One type's notes, from this note on, up to the first one that isn't whole.
+pub spec fn notes_of_type(section: [u8], offset: Int, wanted: u32) -> [Note] {
   decreases section.size - offset
+  claim every note in result { note.offset + 8 + note.length <= section.size }
 
   if not is_whole(section, offset) { return [] }
-  later = offsets_of_type(section, next_offset(section, offset), wanted)
-  if section.le32(offset) == wanted { [offset] + later } else { later }
+  later = notes_of_type(section, next_offset(section, offset), wanted)
+  if section.le32(offset) != wanted { return later }
+  [Note { offset, length: u32(declared_length(section, offset)) }] + later
 }
