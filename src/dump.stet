@@ -130,14 +130,40 @@ fn open_extent(path: Path, extent: Extent, handle_count: Int, small_size: Size) 
   :in_file(SectionFile { handles, stat, offset: extent.offset, size })
 }
 
+// Whether every read so far, as far as it was inside the section, has agreed with these bytes. A
+// proof can't know that a file stays as it is, so this is the condition of each claim about what
+// was read.
+pub spec fn SectionFile.holds(self, bytes: [u8]) -> Bool {
+  bytes.size == @size
+    and every Disk.read_at(_, at, into) returned answer {
+      if answer is :ok(count) {
+        every i in 0..min(count, into.size) {
+          if 0 <= at + i - @offset < bytes.size { into[i] == bytes[at + i - @offset] }
+        }
+      }
+    }
+}
+
 // Fills `into` from this offset in the section. Jobs that run at once should pass numbers that are
 // near each other, and not the same.
 pub fn SectionFile.read(self, job: Size, at: Size, edit into: [u8]) {
   require at + into.size <= @size
+  claim before Disk.read_at(_, from, buffer) {
+    @offset <= from and from + buffer.size <= @offset + @size
+  }
+
+  claim every bytes: List<u8> {
+    if succeeds and @holds(bytes) { appears_at(bytes, into, at) }
+  }
 
   file = @handles[job % @handles.size]
   var filled: Size = 0
   while filled < into.size {
+    invariant filled <= into.size
+    invariant every bytes: List<u8> {
+      if @holds(bytes) { appears_at(bytes, into[..filled], at) }
+    }
+
     // This blocks its core, and so costs less than file.read_at, which lets other tasks run.
     match Disk.read_at(file.handle, @offset + at + filled, edit into[filled..]) {
       :ok(0) => fail @changed()
@@ -161,11 +187,24 @@ pub fn SectionFile.changed(self) -> Unreadable { :io(@handles[0].error(:changed)
 // The part of a section that one job read last.
 pub type Window { job: Size, buffer: List<u8>, start: Size, end: Size }
 
-pub fn Window.new(job: Size) -> Window { Window { job, buffer: [], start: 0, end: 0 } }
+pub spec fn Window.is_part_of(self, bytes: [u8]) -> Bool {
+  0 <= @end - @start <= @buffer.size and appears_at(bytes, @buffer[..@end - @start], @start)
+}
+
+pub fn Window.new(job: Size) -> Window {
+  claim every bytes: List<u8> { result.is_part_of(bytes) }
+
+  Window { job, buffer: [], start: 0, end: 0 }
+}
 
 pub fn Window.has(self, start: Size, end: Size) -> Bool { @start <= start and end <= @end }
 
 pub fn Window.load(edit self, section: SectionFile, start: Size, end: Size) {
+  claim if succeeds { @has(start, end) }
+  claim every bytes: List<u8> {
+    if succeeds and section.holds(bytes) { @is_part_of(bytes) }
+  }
+
   @buffer.grow_to(end - start, 0)
   (@start, @end) = (start, start)
   section.read(@job, start, edit @buffer[..end - start])
@@ -174,6 +213,10 @@ pub fn Window.load(edit self, section: SectionFile, start: Size, end: Size) {
 
 pub fn Window.bytes(self, start: Size, end: Size) -> [u8] {
   require @has(start, end)
+  claim result.size == end - start
+  claim every bytes: List<u8> {
+    if @is_part_of(bytes) { appears_at(bytes, result, start) }
+  }
 
   @buffer[start - @start..end - @start]
 }

@@ -2,7 +2,7 @@
 // printed in their turn.
 import codec
 import ./dump { SectionFile, Window }
-import ./listing
+import ./listing { heading, hex_joins, line, lines }
 import ./notes { Note, header_size }
 import ./output { Output }
 import ./regions { Sizes }
@@ -14,6 +14,11 @@ pub data Printout {
   // A note that's too long to hold as text, which is read as it's printed. It's longer than a whole
   // region or batch, so it's the last in either.
   long_note: Note? = none,
+}
+
+// All that it will print, if the section has these bytes.
+pub spec fn Printout.in_full(self, bytes: [u8]) -> [u8] {
+  if @long_note is some(note) { @text.bytes + line(bytes, @note_type, note) } else { @text.bytes }
 }
 
 // Reading past a gap of this many bytes costs about as much as another call to read.
@@ -29,8 +34,24 @@ pub fn Printout.add(
   notes: [Note],
   sizes: Sizes,
 ) {
+  claim @note_type == old @note_type
+  claim every bytes: List<u8> {
+    if succeeds and section.holds(bytes) and (old window).is_part_of(bytes) {
+      window.is_part_of(bytes)
+        and @in_full(bytes) == (old self).in_full(bytes) + lines(bytes, @note_type, notes)
+    }
+  }
+
   @text.reserve(notes.sum(note => usual_heading_size + 2 * min(Int(note.length), sizes.region)))
   for i, note in notes {
+    invariant @note_type == old @note_type
+    invariant every bytes: List<u8> {
+      if section.holds(bytes) and (old window).is_part_of(bytes) {
+        window.is_part_of(bytes)
+          and @in_full(bytes) == (old self).in_full(bytes) + lines(bytes, @note_type, notes[..i])
+      }
+    }
+
     if @long_note is not none { panic("no note follows a long one") }
     if note.length > sizes.region {
       @long_note = note
@@ -41,31 +62,79 @@ pub fn Printout.add(
       window.load(section, note.offset, end_of_run(notes[i..], sizes))
     }
 
-    bytes = window.bytes(note.offset, end_of(note))
-    check_header(section, bytes, @note_type, note)
-    listing.add_heading(edit @text, @note_type, note)
-    codec.add_hex(edit @text, bytes[header_size..])
-    @text.push('\n')
+    whole_note = window.bytes(note.offset, end_of(note))
+    check_header(section, whole_note, @note_type, note)
+    add_line(edit @text, @note_type, note, whole_note)
   }
 }
 
+inline fn add_line(edit text: Text, note_type: u32, note: Note, whole_note: [u8]) {
+  proved require whole_note.size == header_size + note.length
+  claim every bytes: List<u8> {
+    if appears_at(bytes, whole_note, note.offset) {
+      text == old text + line(bytes, note_type, note)
+    }
+  }
+
+  listing.add_heading(edit text, note_type, note)
+  codec.add_hex(edit text, whole_note[header_size..])
+  text.push('\n')
+}
+
 pub fn Printout.print(self, section: SectionFile, edit output: Output) {
+  claim output.is_shown == old output.is_shown
+  claim every bytes: List<u8> {
+    if succeeds and section.holds(bytes) { output.written == old output.written + @in_full(bytes) }
+  }
+
   output.write(@text)
-  note = @long_note else return
+  if @long_note is some(note) { print_long(section, @note_type, note, edit output) }
+}
+
+fn print_long(section: SectionFile, note_type: u32, note: Note, edit output: Output) {
+  claim output.is_shown == old output.is_shown
+  claim every bytes: List<u8> {
+    if succeeds and section.holds(bytes) {
+      output.written == old output.written + line(bytes, note_type, note)
+    }
+  }
 
   var window = Window(0), text = ""
   start = note.offset + header_size
   window.load(section, note.offset, start)
-  check_header(section, window.bytes(note.offset, start), @note_type, note)
-  listing.add_heading(edit text, @note_type, note)
-  for at in start..end_of(note) by listing.piece_size {
+  check_header(section, window.bytes(note.offset, start), note_type, note)
+  listing.add_heading(edit text, note_type, note)
+  var at = start
+  while at < end_of(note) {
+    invariant start <= at <= end_of(note) and output.is_shown == old output.is_shown
+    invariant every bytes: List<u8> {
+      if section.holds(bytes) {
+        at <= bytes.size
+          and output.written + text
+            == old output.written + heading(note_type, note) + codec.hex_of(bytes[start..at])
+      }
+    }
+
     end = min(at + listing.piece_size, end_of(note))
     window.load(section, at, end)
-    codec.add_hex(edit text, window.bytes(at, end))
-    if end == end_of(note) { text.push('\n') }
+    piece = window.bytes(at, end)
+    codec.add_hex(edit text, piece)
+    prove every bytes: List<u8> {
+      if appears_at(bytes, piece, at) {
+        codec.hex_of(bytes[start..end]) == codec.hex_of(bytes[start..at]) + codec.hex_of(piece)
+      }
+    } by {
+      prove bytes[start..end] == bytes[start..at] + piece
+      hex_joins(bytes[start..at], piece)
+    }
+
     output.write(text)
     text.clear()
+    at = end
   }
+
+  text.push('\n')
+  output.write(text)
 }
 
 fn end_of(note: Note) -> Size { note.offset + header_size + note.length }
