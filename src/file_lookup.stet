@@ -101,19 +101,13 @@ fn Query.index_from_guess(self, job: Size) -> Indexed? {
 }
 
 fn Query.index_region(self, edit window: Window, first: Size, end: Size) -> Indexed {
-  var printout = Printout { note_type: @types[0] }, listed = 0
-  var region = Region(
-    @section,
-    edit window,
-    @wanted,
-    first,
-    end,
-    @sizes,
-    (so_far, edit holding) => {
-      printout.add(@section, edit holding, so_far.by_slot[0][listed..], @sizes)
-      listed = so_far.by_slot[0].size
-    },
-  )
+  var region = Region(@wanted, first), printout = Printout { note_type: @types[0] }
+  while region.next < end and not region.is_truncated {
+    // Each piece's notes are listed while they're still in the window.
+    listed = region.by_slot[0].size
+    region.add_next_piece(@section, edit window, @wanted, end, @sizes)
+    printout.add(@section, edit window, region.by_slot[0][listed..], @sizes)
+  }
 
   // The first type's notes are only kept if it's asked for again.
   if not @types[1..].has(@types[0]) { region.by_slot[0] = [] }

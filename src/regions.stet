@@ -1,6 +1,8 @@
 // Indexes one region of a section that's in a file, so that each core can take a region of its own.
-import ./dump { SectionFile, Unreadable, Window }
-import ./notes { Note, header_size, stride }
+import ./dump { SectionFile, Window }
+import ./notes {
+  Note, declared_length, first_truncated, header_size, is_whole, next_offset, notes_of_type, stride,
+}
 
 // How the work is cut up, in bytes. No answer depends on these, and tests use tiny ones.
 pub data Sizes {
@@ -15,8 +17,14 @@ pub type Wanted {
   pub readonly slots: Map<u32, Size>,
   low_bytes: [Bool; 256],  // This rules out most other types, faster than the map does.
 }
+  claim every note_type, slot in @slots { slot < @slots.size and @low_bytes[note_type % 256] }
+  claim every a: u32, b: u32 {
+    if @slots.has(a) and @slots.get(a) == @slots.get(b) { a == b }
+  }
 
 pub fn Wanted.new(types: [u32]) -> Wanted {
+  claim every note_type in types { result.slots.has(note_type) }
+
   var wanted = Wanted { slots: Map(), low_bytes: [false; 256] }
   for note_type in types {
     _ = wanted.slots.get_or_insert(note_type, wanted.slots.size)
@@ -30,50 +38,147 @@ pub fn Wanted.new(types: [u32]) -> Wanted {
 pub data Region {
   first: Size,  // The offset of the note that the region was read from.
   next: Size,   // The offset of the first note after it, or of a truncated note inside it.
+  is_truncated: Bool = false,
   by_slot: List<List<Note>>,
 }
 
-// Indexes the notes from the one at `first` to the last that starts before `end`. It calls
-// `after_piece` while the notes that it has just added are still in the window.
-pub fn Region.new(
+// Whether a walk from `first` gets to `next`, as far as the truncated note goes. If the region is
+// truncated, that's where.
+pub spec fn Region.ends_right(self, bytes: [u8]) -> Bool {
+  first_truncated(bytes, @first) == first_truncated(bytes, @next)
+    and (not @is_truncated or first_truncated(bytes, @next) == @next)
+}
+
+// Whether these are the notes of one type that a walk finds between `first` and `next`.
+pub spec fn are_between(bytes: [u8], first: Int, next: Int, note_type: u32, found: [Note]) -> Bool {
+  notes_of_type(bytes, first, note_type) == found + notes_of_type(bytes, next, note_type)
+}
+
+pub spec fn Region.is_right(self, bytes: [u8], wanted: Wanted) -> Bool {
+  @ends_right(bytes)
+    and @by_slot.size == wanted.slots.size
+    and every note_type, slot in wanted.slots {
+      are_between(bytes, @first, @next, note_type, @by_slot[slot])
+    }
+}
+
+// An empty region, at a note or at a guess of where one is.
+pub fn Region.new(wanted: Wanted, first: Size) -> Region {
+  claim every bytes: List<u8> { result.is_right(bytes, wanted) }
+
+  Region { first, next: first, by_slot: List.filled(wanted.slots.size, []) }
+}
+
+// Reads one more piece into the window, and adds those of its notes that start before `end`.
+pub fn Region.add_next_piece(
+  edit self,
   section: SectionFile,
   edit window: Window,
   wanted: Wanted,
-  first: Size,
   end: Size,
   sizes: Sizes,
-  after_piece: fn(Region, edit Window) fails Unreadable,
-) -> Region {
-  var region = Region { first, next: first, by_slot: List.filled(wanted.slots.size, []) }
-  while region.next < end {
-    // No header that starts at `end` or later fits in the piece.
-    start = region.next
-    piece_end = min(start + sizes.piece, min(end + header_size - 1, section.size))
-    window.load(section, start, piece_end)
-    region.add_piece(window.bytes(start, piece_end), section.size, wanted)
-    if region.next == start { break }
-    after_piece(region, edit window)
+) {
+  require @next < end <= section.size
+  claim @first == old @first and @extends(old self)
+  claim if succeeds { @next > old @next or @is_truncated }
+  claim every bytes: List<u8> {
+    if succeeds
+        and section.holds(bytes)
+        and (old self).is_right(bytes, wanted)
+        and not old @is_truncated {
+      @is_right(bytes, wanted) and window.is_part_of(bytes)
+    }
   }
 
-  region
+  // No header that starts at `end` or later fits in the piece.
+  start = @next
+  piece_end = min(start + sizes.piece, min(end + header_size - 1, section.size))
+  window.load(section, start, piece_end)
+  @add_piece(window.bytes(start, piece_end), section.size, wanted)
+  @is_truncated = @next == start
+}
+
+pub spec fn Region.extends(self, earlier: Region) -> Bool {
+  @by_slot.size == earlier.by_slot.size
+    and every slot in 0..@by_slot.size { earlier.by_slot[slot].is_prefix_of(@by_slot[slot]) }
 }
 
 // Adds the notes whose headers are in this piece, which starts at `next`, up to a truncated one.
 fn Region.add_piece(edit self, piece: [u8], section_size: Size, wanted: Wanted) {
+  claim @first == old @first and @next >= old @next and @extends(old self)
+  claim every bytes: List<u8> {
+    if bytes.size == section_size
+        and appears_at(bytes, piece, old @next)
+        and (old self).is_right(bytes, wanted)
+        and not old @is_truncated {
+      @is_right(bytes, wanted)
+        and (@next + header_size > old @next + piece.size or not is_whole(bytes, @next))
+    }
+  }
+
   start = @next
   var candidates: Candidates = [0; candidate_limit], at: Size = 0
   loop {
-    (count, stop) = find_candidates(piece, at, section_size - start, wanted, edit candidates)
-    for found in candidates[..count] {
-      slot = wanted.slots.get(piece.load_le32(found)) else continue
-      @by_slot[slot].push(Note { offset: start + found, length: piece.load_le32(found + 4) })
+    invariant @first == old @first
+      and @next == start + at
+      and @extends(old self)
+      and @is_truncated == old @is_truncated
+    invariant every bytes: List<u8> {
+      if bytes.size == section_size
+          and appears_at(bytes, piece, start)
+          and (old self).is_right(bytes, wanted)
+          and not old @is_truncated {
+        @is_right(bytes, wanted)
+      }
     }
 
+    (count, stop) = find_candidates(piece, at, section_size - start, wanted, edit candidates)
+    add_candidates(edit @by_slot, piece, start, candidates[..count], wanted)
     at = stop
+    @next = start + at
     if count < candidate_limit { break }
   }
+}
 
-  @next = start + at
+inline fn add_candidates(
+  edit by_slot: List<List<Note>>,
+  piece: [u8],
+  start: Size,
+  candidates: [Size],
+  wanted: Wanted,
+) {
+  claim by_slot.size == old by_slot.size
+  claim every slot in 0..by_slot.size { (old by_slot)[slot].is_prefix_of(by_slot[slot]) }
+  claim every note_type, slot in wanted.slots {
+    if slot < by_slot.size {
+      by_slot[slot] == (old by_slot)[slot] + notes_at(piece, start, candidates, note_type)
+    }
+  }
+
+  for i, found in candidates {
+    invariant by_slot.size == old by_slot.size
+    invariant every slot in 0..by_slot.size { (old by_slot)[slot].is_prefix_of(by_slot[slot]) }
+    invariant every note_type, slot in wanted.slots {
+      if slot < by_slot.size {
+        by_slot[slot] == (old by_slot)[slot] + notes_at(piece, start, candidates[..i], note_type)
+      }
+    }
+
+    slot = wanted.slots.get(piece.load_le32(found)) else continue
+    by_slot[slot].push(Note { offset: start + found, length: piece.load_le32(found + 4) })
+  }
+}
+
+// The notes of one type among those at these places in a piece that begins at `start`.
+spec fn notes_at(piece: [u8], start: Int, places: [Size], note_type: u32) -> [Note] {
+  at = places.last() else return []
+  notes_at(piece, start, places[..places.size - 1], note_type)
+    + note_at(piece, start, at, note_type)
+}
+
+spec fn note_at(piece: [u8], start: Int, at: Int, note_type: u32) -> [Note] {
+  if piece.le32(at) != note_type or not (0 <= start + at <= 1 << 56) { return [] }
+  [Note { offset: start + at, length: piece.le32(at + 4) else 0 }]
 }
 
 const candidate_limit = 256
@@ -90,18 +195,105 @@ fn find_candidates(
   wanted: Wanted,
   edit candidates: Candidates,
 ) -> (Size, Size) {
+  claim result.0 <= candidate_limit and result.1 >= from
+  claim every bytes: List<u8> {
+    start = bytes.size - room
+    if appears_at(bytes, piece, start) {
+      has_crossed(bytes, piece, start, from, result.1, wanted, candidates[..result.0])
+        and (result.0 == candidate_limit
+          or result.1 + header_size > piece.size
+          or not is_whole(bytes, start + result.1))
+    }
+  }
+
   var count: Size = 0, at = from
   while at <= piece.size - header_size and count < candidate_limit {
+    invariant count <= candidate_limit and at >= from
+    invariant every bytes: List<u8> {
+      start = bytes.size - room
+      if appears_at(bytes, piece, start) {
+        has_crossed(bytes, piece, start, from, at, wanted, candidates[..count])
+      }
+    }
+
     for line in 12..15 { piece.prefetch(at + line * 64) }
     length = piece.load_le32(at + 4)
     if length > room - header_size - at { break }
 
+    spec listed = candidates[..count]
+    spec here = at
     candidates[count] = at
     count += Int(wanted.low_bytes[piece[at]])
     at += stride(length)
+    prove candidates[..count]
+      == if wanted.low_bytes[piece[here]] { listed + [here] } else { listed }
+    prove every bytes: List<u8> {
+      start = bytes.size - room
+      if appears_at(bytes, piece, start) {
+        has_crossed(bytes, piece, start, from, at, wanted, candidates[..count])
+      }
+    } by {
+      cross_note(bytes, piece, bytes.size - room, from, here, wanted, listed)
+    }
   }
 
   (count, at)
+}
+
+// Whether a walk gets from one place in a piece to another, and finds its wanted notes among those
+// that are listed.
+spec fn has_crossed(
+  bytes: [u8],
+  piece: [u8],
+  start: Int,
+  from: Int,
+  to: Int,
+  wanted: Wanted,
+  listed: [Size],
+) -> Bool {
+  first_truncated(bytes, start + from) == first_truncated(bytes, start + to)
+    and every note_type, _ in wanted.slots {
+      are_between(
+        bytes,
+        start + from,
+        start + to,
+        note_type,
+        notes_at(piece, start, listed, note_type),
+      )
+    }
+}
+
+proof fn cross_note(
+  bytes: [u8],
+  piece: [u8],
+  start: Int,
+  from: Int,
+  at: Size,
+  wanted: Wanted,
+  listed: [Size],
+) {
+  require appears_at(bytes, piece, start), at + 8 <= piece.size
+  require start + at + 8 + piece.load_le32(at + 4) <= bytes.size
+  require has_crossed(bytes, piece, start, from, at, wanted, listed)
+  claim has_crossed(
+    bytes,
+    piece,
+    start,
+    from,
+    at + stride(piece.load_le32(at + 4)),
+    wanted,
+    if wanted.low_bytes[piece[at]] { listed + [at] } else { listed },
+  )
+
+  prove bytes.le32(start + at) == piece.load_le32(at)
+  prove declared_length(bytes, start + at) == piece.load_le32(at + 4)
+  prove next_offset(bytes, start + at) == start + at + stride(piece.load_le32(at + 4))
+  prove piece.load_le32(at) % 256 == piece[at]
+  prove every note_type: u32 {
+    notes_of_type(bytes, start + at, note_type)
+      == note_at(piece, start, at, note_type)
+        + notes_of_type(bytes, next_offset(bytes, start + at), note_type)
+  }
 }
 
 // Only the notes before a region can say where its first note is. But bytes that aren't a header

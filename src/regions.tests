@@ -5,9 +5,14 @@ import ./sample
 with Fs, Disk, FileInfo, FileControl = FakeDisk.new()
 
 fn region_of(bytes: [u8], types: [u32], first: Size, end: Size) -> Region {
-  var window = Window(0)
+  section = in_file(bytes)
   sizes = Sizes { piece: each(8, 13, 99) }
-  Region(in_file(bytes), edit window, Wanted(types), first, end, sizes, (_, edit _) => {})
+  var window = Window(0), region = Region(Wanted(types), first)
+  while region.next < end and not region.is_truncated {
+    region.add_next_piece(section, edit window, Wanted(types), end, sizes)
+  }
+
+  region
 }
 
 test "a region has the wanted notes that start in it, and says where the next one is" {
@@ -22,7 +27,7 @@ test "a region has the wanted notes that start in it, and says where the next on
 test "a region stops at a truncated note" {
   bytes = note(1, "") + each(header(1, 1), header(2, 0xffff_ffff), copy header(1, 0)[..7])
   expect region_of(bytes, [1], 0, bytes.size)
-    == Region { first: 0, next: 8, by_slot: [[Note { offset: 0, length: 0 }]] }
+    == Region { first: 0, next: 8, is_truncated: true, by_slot: [[Note { offset: 0, length: 0 }]] }
 }
 
 // No answer depends on this, but a lookup runs on one core wherever the guess is wrong.
