@@ -3,19 +3,29 @@
 // output needn't wait. The other types' payloads are then read back from where the index says.
 import cores
 import ./dump { SectionFile, Window }
-import ./listing { Answer }
-import ./notes { Note }
+import ./listing { Answer, lines, listing }
+import ./notes { Note, first_truncated, notes_of_type }
 import ./output { Output }
 import ./packed { PackedNotes }
 import ./printout { Printout }
-import ./regions { Region, Sizes, Wanted, guess_first }
+import ./regions { Region, Sizes, Wanted, are_between, guess_first }
 
-// Prints the notes of each type, and returns the offset of the truncated note if there is one.
-pub fn print_notes(section: SectionFile, types: [u32], sizes: Sizes = Sizes {}) -> Size? {
+// Prints the notes of each type.
+pub fn print_notes(
+  section: SectionFile,
+  types: [u32],
+  take output: Output,
+  sizes: Sizes = Sizes {},
+) -> Answer {
   require types.size > 0
+  proved require output.written == []
+  claim if succeeds { result.output.is_shown == output.is_shown }
+  claim every bytes: List<u8> {
+    if succeeds and section.holds(bytes) { result.is_right(bytes, types) }
+  }
 
   query = Query { section, types, wanted: Wanted(types), sizes }
-  answer = query.answer(Output.stdout())
+  answer = query.answer(output)
 
   // A dump that was only added to gives the same answer again.
   if section.has_grown() {
@@ -23,34 +33,84 @@ pub fn print_notes(section: SectionFile, types: [u32], sizes: Sizes = Sizes {}) 
     if again.output.checksum != answer.output.checksum { fail section.changed() }
   }
 
-  answer.truncated_at
+  answer
 }
 
 type Query { section: read SectionFile, types: [u32], wanted: Wanted, sizes: Sizes }
+  where types.size > 0
 
 fn Query.answer(self, take output: Output) -> Answer {
-  FileIndex { by_slot, next, output: first_printed } = take @index_and_print_first(output)
-  var printed = first_printed
-  for note_type in @types[1..] {
-    printed = @print_batches(note_type, by_slot[@wanted.slots[note_type]].batches, printed)
+  proved require output.written == []
+  claim if succeeds { result.output.is_shown == output.is_shown }
+  claim every bytes: List<u8> {
+    if succeeds and @section.holds(bytes) { result.is_right(bytes, @types) }
   }
 
-  Answer { output: printed, truncated_at: if next < @section.size { next } else { none } }
+  spec is_shown = output.is_shown
+  index = @index_and_print_first(output)
+
+  // The regions cover the section, so the walk finds nothing after `next`.
+  prove index.truncated_at is not none or index.next >= @section.size
+  prove every bytes: List<u8> {
+    if @section.holds(bytes) {
+      index.truncated_at == first_truncated(bytes, 0)
+        and every note_type: u32 { notes_of_type(bytes, index.next, note_type) == [] }
+    }
+  }
+
+  FileIndex { by_slot, truncated_at, output: first_printed, .. } = take index
+  var printed = first_printed
+  for i in 1..@types.size {
+    invariant printed.is_shown == is_shown
+    invariant every bytes: List<u8> {
+      if @section.holds(bytes) { printed.written == listing(bytes, @types[..i]) }
+    }
+
+    printed = @print_batches(@types[i], by_slot[@wanted.slots[@types[i]]].batches, printed)
+  }
+
+  Answer { output: printed, truncated_at }
 }
 
 type FileIndex {
   by_slot: List<Batches>,
-  next: Size,      // The offset of the first note that isn't indexed.
-  output: Output,  // This has had the first type's notes that come before that one.
+  output: Output,  // This has had the first type's notes that are indexed.
+  next: Size = 0,  // The offset of the first note that isn't indexed.
+  truncated_at: Size? = none,
+  regions_done: Size = 0,
+}
+
+// Whether the index has all that the walk finds before `next`.
+spec fn Query.is_indexed(self, index: FileIndex, bytes: [u8]) -> Bool {
+  first_truncated(bytes, 0) == first_truncated(bytes, index.next)
+    and (index.truncated_at is none
+      or (index.truncated_at == index.next and index.truncated_at == first_truncated(bytes, 0)))
+    and @lists_first(bytes, 0, index.next, index.output.written)
+    and index.by_slot.size == @wanted.slots.size
+    and every note_type, slot in @wanted.slots {
+      if @types[1..].has(note_type) {
+        are_between(bytes, 0, index.next, note_type, notes_in(index.by_slot[slot].batches))
+      }
+    }
+}
+
+// Whether the text has the lines of the first type's notes between two offsets.
+spec fn Query.lists_first(self, bytes: [u8], first: Int, next: Int, text: [u8]) -> Bool {
+  lines(bytes, @types[0], notes_of_type(bytes, first, @types[0]))
+    == text + lines(bytes, @types[0], notes_of_type(bytes, next, @types[0]))
 }
 
 // One type's notes in the section's order, cut into jobs for printing.
 type Batches { batches: List<PackedNotes> = [], room_in_last: Int = 0 }
 
+spec fn notes_in(batches: [PackedNotes]) -> [Note] { batches.flat_map(batch => batch.notes) }
+
 // Printing a note's heading is about as much work as this many bytes of payload.
 const heading_weight = 64
 
 fn Batches.push(edit self, note: Note, sizes: Sizes) {
+  claim notes_in(@batches) == notes_in(old @batches) + [note]
+
   if @room_in_last <= 0 {
     @batches.push(PackedNotes())
     @room_in_last = sizes.batch
@@ -65,28 +125,71 @@ fn Batches.push(edit self, note: Note, sizes: Sizes) {
 // A region's index, and the lines for its notes of the first type.
 data Indexed { region: Region, printout: Printout }
 
+// Whether it has all that a walk finds, if that starts at the region's first offset.
+spec fn Query.is_right(self, indexed: Indexed, bytes: [u8]) -> Bool {
+  region = indexed.region
+  region.ends_right(bytes)
+    and @lists_first(bytes, region.first, region.next, indexed.printout.in_full(bytes))
+    and region.by_slot.size == @wanted.slots.size
+    and every note_type, slot in @wanted.slots {
+      if @types[1..].has(note_type) {
+        are_between(bytes, region.first, region.next, note_type, region.by_slot[slot])
+      }
+    }
+}
+
 fn Query.index_and_print_first(self, take output: Output) -> FileIndex {
+  proved require output.written == []
+  claim if succeeds { result.output.is_shown == output.is_shown }
+  claim if succeeds { result.regions_done == @section.size.ceil_div(@sizes.region) }
+  claim if succeeds { @has_covered(result) }
+  claim every bytes: List<u8> {
+    if succeeds and @section.holds(bytes) { @is_indexed(result, bytes) }
+  }
+
   cores.fold(
     List.filled_by(@section.size.ceil_div(@sizes.region), job => job),
     :in_order,
-    FileIndex { by_slot: List.filled(@wanted.slots.size, Batches {}), next: 0, output },
-    job => (job, @index_from_guess(job)),
-    (edit index, take done) => {
-      (job, guessed) = take done
-
-      // No note starts here, or an earlier one was truncated.
-      (start, end) = @region_bounds(job)
-      if not (start <= index.next < end) { return }
-
-      // A region only counts if it was read from where the one before it left off.
-      if guessed is some(indexed) and indexed.region.first == index.next {
-        @accept(edit index, indexed)
-      } else {
-        var window = Window(job)
-        @accept(edit index, @index_region(edit window, index.next, end))
-      }
-    },
+    FileIndex { by_slot: List.filled(@wanted.slots.size, Batches {}), output },
+    job => @index_from_guess(job),
+    (edit index, take guessed) => @add_region(edit index, guessed),
   )
+}
+
+spec fn Query.has_covered(self, index: FileIndex) -> Bool {
+  index.truncated_at is not none
+    or index.next >= min(index.regions_done * @sizes.region, @section.size)
+}
+
+fn Query.add_region(self, edit index: FileIndex, guessed: Indexed?) {
+  claim index.output.is_shown == old index.output.is_shown
+  claim if succeeds {
+    index.regions_done == old index.regions_done + 1 and @has_covered(index)
+  }
+
+  claim every bytes: List<u8> {
+    if succeeds
+        and @section.holds(bytes)
+        and @is_indexed(old index, bytes)
+        and (guessed is not some(indexed) or @is_right(indexed, bytes)) {
+      @is_indexed(index, bytes)
+    }
+  }
+
+  job = index.regions_done
+  index.regions_done += 1
+  if index.truncated_at is not none { return }
+
+  // A guess only counts if it's where the regions before it left off.
+  if guessed is some(indexed) and indexed.region.first == index.next {
+    @accept(edit index, indexed)
+  }
+
+  (_, end) = @region_bounds(job)
+  if index.truncated_at is none and index.next < end {
+    var window = Window(job)
+    @accept(edit index, @index_region(edit window, index.next, end))
+  }
 }
 
 fn Query.region_bounds(self, job: Size) -> (Size, Size) {
@@ -94,36 +197,91 @@ fn Query.region_bounds(self, job: Size) -> (Size, Size) {
 }
 
 fn Query.index_from_guess(self, job: Size) -> Indexed? {
+  claim every bytes: List<u8> {
+    if succeeds and @section.holds(bytes) and result is some(indexed) { @is_right(indexed, bytes) }
+  }
+
   var window = Window(job)
   (start, end) = @region_bounds(job)
   first = try guess_first(@section, edit window, start, @sizes)
   @index_region(edit window, first, end)
 }
 
+// Indexes the notes from the one at `first` to the last that starts before `end`.
 fn Query.index_region(self, edit window: Window, first: Size, end: Size) -> Indexed {
+  claim if succeeds {
+    result.region.first == first and (result.region.next >= end or result.region.is_truncated)
+  }
+
+  claim every bytes: List<u8> {
+    if succeeds and @section.holds(bytes) { @is_right(result, bytes) }
+  }
+
+  slot = @wanted.slots[@types[0]]
   var region = Region(@wanted, first), printout = Printout { note_type: @types[0] }
   while region.next < end and not region.is_truncated {
+    invariant region.first == first
+      and printout.note_type == @types[0]
+      and region.by_slot.size == @wanted.slots.size
+    invariant every bytes: List<u8> {
+      if @section.holds(bytes) {
+        region.is_right(bytes, @wanted)
+          and printout.in_full(bytes) == lines(bytes, @types[0], region.by_slot[slot])
+      }
+    }
+
     // Each piece's notes are listed while they're still in the window.
-    listed = region.by_slot[0].size
+    listed = region.by_slot[slot].size
+    spec earlier = region.by_slot[slot]
     region.add_next_piece(@section, edit window, @wanted, end, @sizes)
-    printout.add(@section, edit window, region.by_slot[0][listed..], @sizes)
+    prove region.by_slot[slot] == earlier + region.by_slot[slot][listed..]
+    printout.add(@section, edit window, region.by_slot[slot][listed..], @sizes)
   }
 
   // The first type's notes are only kept if it's asked for again.
-  if not @types[1..].has(@types[0]) { region.by_slot[0] = [] }
+  if not @types[1..].has(@types[0]) { region.by_slot[slot] = [] }
   Indexed { region, printout }
 }
 
 fn Query.accept(self, edit index: FileIndex, indexed: Indexed) {
   require indexed.region.first == index.next
-
-  indexed.printout.print(@section, edit index.output)
-  for slot, found in indexed.region.by_slot {
-    for note in found { index.by_slot[slot].push(note, @sizes) }
+  claim index.output.is_shown == old index.output.is_shown
+    and index.regions_done == old index.regions_done
+  claim if succeeds {
+    index.next == indexed.region.next
+      and (index.truncated_at is not none) == indexed.region.is_truncated
   }
 
+  claim every bytes: List<u8> {
+    if succeeds
+        and @section.holds(bytes)
+        and @is_indexed(old index, bytes)
+        and @is_right(indexed, bytes) {
+      @is_indexed(index, bytes)
+    }
+  }
+
+  indexed.printout.print(@section, edit index.output)
+  add_found(edit index.by_slot, indexed.region.by_slot, @sizes)
   index.next = indexed.region.next
+  index.truncated_at = if indexed.region.is_truncated { index.next } else { none }
   index.output.mark(index.next)
+}
+
+fn add_found(edit by_slot: List<Batches>, found: [List<Note>], sizes: Sizes) {
+  require found.size == by_slot.size
+  claim by_slot.size == found.size
+  claim every slot in 0..found.size {
+    notes_in(by_slot[slot].batches) == notes_in((old by_slot)[slot].batches) + found[slot]
+  }
+
+  for slot, notes in found { by_slot[slot].extend(notes, sizes) }
+}
+
+fn Batches.extend(edit self, notes: [Note], sizes: Sizes) {
+  claim notes_in(@batches) == notes_in(old @batches) + notes
+
+  for note in notes { @push(note, sizes) }
 }
 
 fn Query.print_batches(
@@ -132,15 +290,30 @@ fn Query.print_batches(
   batches: [PackedNotes],
   take output: Output,
 ) -> Output {
+  claim if succeeds { result.is_shown == output.is_shown }
+  claim every bytes: List<u8> {
+    if succeeds and @section.holds(bytes) {
+      result.written == output.written + lines(bytes, note_type, notes_in(batches))
+    }
+  }
+
   cores.fold(
     List.filled_by(batches.size, job => job),
     :in_order,
     output,
-    job => {
-      var window = Window(job), printout = Printout { note_type }
-      printout.add(@section, edit window, batches[job].unpack(), @sizes)
-      printout
-    },
+    job => @read_back(job, note_type, batches[job]),
     (edit printed, take printout) => printout.print(@section, edit printed),
   )
+}
+
+fn Query.read_back(self, job: Size, note_type: u32, batch: PackedNotes) -> Printout {
+  claim every bytes: List<u8> {
+    if succeeds and @section.holds(bytes) {
+      result.in_full(bytes) == lines(bytes, note_type, batch.notes)
+    }
+  }
+
+  var window = Window(job), printout = Printout { note_type }
+  printout.add(@section, edit window, batch.unpack(), @sizes)
+  printout
 }

@@ -11,7 +11,8 @@ with Stdout, Console = FakeStdout.new()
 fn expect_same_as_walk(bytes: [u8], types: [u32], sizes: Sizes) {
   if bytes.is_empty() { return }  // An empty section is never left in its file.
 
-  expect print_notes(in_file(bytes), types, sizes) == walk(bytes, 0).truncated_at
+  expect print_notes(in_file(bytes), types, Output.stdout(), sizes).truncated_at
+    == walk(bytes, 0).truncated_at
   expect Stdout.out == walk_listing(bytes, types).bytes
 }
 
@@ -79,7 +80,7 @@ Meddler is Stdout {
 fn meddled_lookup(bytes: [u8], types: [u32], sizes: Sizes, change: Change) -> (Text, Size?) {
   section = in_file(bytes)
   with Stdout = (Meddler { change, dump: io.open_to_write("dump") }) {
-    truncated_at = print_notes(section, types, sizes)
+    truncated_at = print_notes(section, types, Output.stdout(), sizes).truncated_at
     (Stdout.out.utf8_lossy(), truncated_at)
   }
 }

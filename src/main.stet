@@ -78,7 +78,7 @@ fn print_notes(path: Path, extent: Extent, types: [u32], walks: Bool) -> Size? {
 
   match dump.open_section(path, extent, dump.affordable_handles()) {
     :in_memory(section) => print_from_memory(section, types, false, Output.stdout()).truncated_at
-    :in_file(section) => file_lookup.print_notes(section, types)
+    :in_file(section) => file_lookup.print_notes(section, types, Output.stdout()).truncated_at
   }
 }
 

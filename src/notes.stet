@@ -116,6 +116,7 @@ pub spec fn next_offset(section: [u8], offset: Int) -> Int {
 // The offset of the first note, from this one on, that runs past the end of the section.
 pub spec fn first_truncated(section: [u8], offset: Int) -> Int? {
   decreases section.size - offset
+  claim if result is some(end) { not is_whole(section, end) }
 
   if offset >= section.size { return none }
   if not is_whole(section, offset) { return offset }

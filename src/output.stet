@@ -26,7 +26,7 @@ pub fn Output.stdout() -> Output {
 
 // One that prints nothing, and only works out its checksum.
 pub fn Output.hidden() -> Output {
-  claim not result.is_shown
+  claim not result.is_shown and result.written == []
 
   Output { is_shown: false }
 }

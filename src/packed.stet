@@ -76,7 +76,11 @@ pub inline fn PackedNotes.push(edit self, note: Note) {
   @starts = proof_only(@starts + [@words.size])
 }
 
-pub fn PackedNotes.shrink_to_fit(edit self) { @words.shrink_to_fit() }
+pub fn PackedNotes.shrink_to_fit(edit self) {
+  claim @notes == old @notes
+
+  @words.shrink_to_fit()
+}
 
 pub fn PackedNotes.unpack(self) -> List<Note> {
   claim result == @notes
