@@ -101,6 +101,13 @@ pub fn affordable_handles() -> Int {
 
 pub type Section = in_memory(List<u8>) | in_file(SectionFile)
 
+pub spec fn Section.holds(self, bytes: [u8]) -> Bool {
+  match self {
+    :in_memory(section) => section == bytes
+    :in_file(section) => section.holds(bytes)
+  }
+}
+
 // Leaves the section in its file, unless it's small or comes through a pipe.
 pub fn open_section(
   path: Path,

@@ -162,7 +162,7 @@ spec fn Query.has_covered(self, index: FileIndex) -> Bool {
 }
 
 fn Query.add_region(self, edit index: FileIndex, guessed: Indexed?) {
-  claim index.output.is_shown == old index.output.is_shown
+  claim if succeeds { index.output.is_shown == old index.output.is_shown }
   claim if succeeds {
     index.regions_done == old index.regions_done + 1 and @has_covered(index)
   }
@@ -245,8 +245,8 @@ fn Query.index_region(self, edit window: Window, first: Size, end: Size) -> Inde
 
 fn Query.accept(self, edit index: FileIndex, indexed: Indexed) {
   require indexed.region.first == index.next
-  claim index.output.is_shown == old index.output.is_shown
-    and index.regions_done == old index.regions_done
+  claim if succeeds { index.output.is_shown == old index.output.is_shown }
+  claim index.regions_done == old index.regions_done
   claim if succeeds {
     index.next == indexed.region.next
       and (index.truncated_at is not none) == indexed.region.is_truncated

@@ -43,7 +43,7 @@ pub fn add_heading(edit text: Text, note_type: u32, note: Note) {
 }
 
 pub fn write_notes(section: [u8], note_type: u32, notes: [Note], edit output: Output) {
-  claim output.is_shown == old output.is_shown
+  claim if succeeds { output.is_shown == old output.is_shown }
   claim if succeeds {
     output.written == old output.written + lines(section, note_type, notes)
   }
@@ -62,7 +62,7 @@ pub fn write_notes(section: [u8], note_type: u32, notes: [Note], edit output: Ou
 
 // `text` is what's waiting to be written.
 fn add_line(section: [u8], note_type: u32, note: Note, edit text: Text, edit output: Output) {
-  claim output.is_shown == old output.is_shown
+  claim if succeeds { output.is_shown == old output.is_shown }
   claim if succeeds {
     output.written + text == old output.written + old text + line(section, note_type, note)
   }
@@ -85,7 +85,7 @@ fn add_line(section: [u8], note_type: u32, note: Note, edit text: Text, edit out
 }
 
 fn flush(edit text: Text, edit output: Output) {
-  claim output.is_shown == old output.is_shown
+  claim if succeeds { output.is_shown == old output.is_shown }
   claim if succeeds {
     output.written == old output.written + old text and text.is_empty()
   }

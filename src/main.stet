@@ -4,10 +4,8 @@ import io
 import ./arguments { ByteCount, NoteType }
 import ./bench
 import ./dump { Extent, read_section }
-import ./file_lookup
 import ./index { Index }
-import ./lookup { print_from_memory }
-import ./output { Output }
+import ./lookup
 import ./sample
 import ./summary { Summary }
 
@@ -55,31 +53,47 @@ type NoteTypes = List<NoteType> where it.size > 0
 // This is split into 100 rounds, and any shorter ones would mostly time the clock itself.
 type BenchTime = Duration where it >= 10ms, "has to be at least 10ms"
 
-fn lookup_dump(path: Path, types: [NoteType], options: Lookup) -> u8 {
+fn lookup_dump(path: Path, types: NoteTypes, options: Lookup) -> u8 {
+  // All that it prints comes from one lookup, of the types that were given.
+  claim never uses Stdout except [lookup.print_notes]
+  claim lookup.print_notes.calls.size <= 1
+  claim before lookup.print_notes(_, numbers, walks) {
+    numbers == types.map(wanted => wanted.number) and walks == options.walk
+  }
+
+  // It exits with 0 or 1 only if that lookup finished. With 1, it reports the truncated note.
+  claim if succeeds and result <= 1 { lookup.print_notes returned _ }
+  claim if succeeds and result == 1 { report_truncated called }
+  claim if succeeds {
+    every lookup.print_notes(_, _, _) returned answer {
+      result == if answer.truncated_at is none { 0 } else { 1 }
+    }
+  }
+
+  claim before report_truncated(offset) {
+    any lookup.print_notes returned answer { answer.truncated_at == offset }
+  }
+
   extent = Extent { offset: options.offset.bytes, length: options.length?.bytes }
-  truncated_at = print_notes(
-    path,
-    extent,
-    types.map(wanted => wanted.number),
+  numbers = types.map(wanted => wanted.number)
+  answer = lookup.print_notes(
+    open_dump(path, extent, options.walk),
+    numbers,
     options.walk,
   ) catch dump.Unreadable(e) {
     return io.report(exit_bad_input, "notes: {e}")
   }
 
-  offset = truncated_at else return 0
-  io.report(exit_truncated, "notes: the note at offset {offset} runs past the end of the section")
+  report_truncated(answer.truncated_at else return 0)
 }
 
-// Returns the offset of the truncated note, if there is one.
-fn print_notes(path: Path, extent: Extent, types: [u32], walks: Bool) -> Size? {
-  if walks {
-    return print_from_memory(read_section(path, extent), types, true, Output.stdout()).truncated_at
-  }
+fn open_dump(path: Path, extent: Extent, walks: Bool) -> dump.Section {
+  if walks { return :in_memory(read_section(path, extent)) }
+  dump.open_section(path, extent, dump.affordable_handles())
+}
 
-  match dump.open_section(path, extent, dump.affordable_handles()) {
-    :in_memory(section) => print_from_memory(section, types, false, Output.stdout()).truncated_at
-    :in_file(section) => file_lookup.print_notes(section, types, Output.stdout()).truncated_at
-  }
+fn report_truncated(offset: Size) -> u8 {
+  io.report(exit_truncated, "notes: the note at offset {offset} runs past the end of the section")
 }
 
 // Goes from the smallest dump to the largest, and carries on past any that it can't time.

@@ -9,13 +9,14 @@ pub unique type Output {
   pub readonly written: ProofOnly<List<u8>> = proof_only([]),
   pub readonly checksum: u64 = 0,  // Of all that was written or marked, in order.
 }
-  // Each method prints just what it adds to `written`, or nothing if the output is hidden.
+  // Each method prints just what it adds to `written`, or nothing if the output is hidden. So one
+  // that's still shown has printed all that was written to it, and no more.
   claim every method {
-    @is_shown == old @is_shown
-      and if succeeds and @is_shown {
-        io.printed() is some(text) and @written == old @written + text
-      }
-      and if succeeds and not @is_shown { io.printed() is some([]) }
+    if succeeds and old @is_shown {
+      @is_shown and io.printed() is some(text) and @written == old @written + text
+    } else {
+      not @is_shown and (old @is_shown or io.printed() is some([]))
+    }
   }
 
 pub fn Output.stdout() -> Output {
@@ -35,7 +36,13 @@ pub fn Output.write(edit self, text: [u8]) {
   claim if succeeds { @written == old @written + text }
 
   @checksum = crc.crc64(@checksum, text)
-  if @is_shown and not text.is_empty() { io.write_stdout(text) }
+  if @is_shown and not text.is_empty() {
+    io.write_stdout(text) catch e {
+      @is_shown = false  // Nothing may follow a gap.
+      fail e
+    }
+  }
+
   @written = proof_only(@written + text)
 }
 

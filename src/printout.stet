@@ -82,7 +82,7 @@ inline fn add_line(edit text: Text, note_type: u32, note: Note, whole_note: [u8]
 }
 
 pub fn Printout.print(self, section: SectionFile, edit output: Output) {
-  claim output.is_shown == old output.is_shown
+  claim if succeeds { output.is_shown == old output.is_shown }
   claim every bytes: List<u8> {
     if succeeds and section.holds(bytes) { output.written == old output.written + @in_full(bytes) }
   }
@@ -92,7 +92,7 @@ pub fn Printout.print(self, section: SectionFile, edit output: Output) {
 }
 
 fn print_long(section: SectionFile, note_type: u32, note: Note, edit output: Output) {
-  claim output.is_shown == old output.is_shown
+  claim if succeeds { output.is_shown == old output.is_shown }
   claim every bytes: List<u8> {
     if succeeds and section.holds(bytes) {
       output.written == old output.written + line(bytes, note_type, note)
