@@ -91,3 +91,38 @@ test "a section that's read into memory never mixes two versions of a dump" with
     }
   })
 }
+
+// A program that opens the dump three times, and prints a byte that it reads through each handle.
+fn print_by_each_handle() -> u8 {
+  {
+    section = open_in_file(Extent { offset: 0, length: none })
+    for job in 0..3 {
+      var window = Window(job)
+      window.load(section, job, job + 1)
+      Stdout.write(window.bytes(job, job + 1))
+    }
+  } catch _ {
+    return 2
+  }
+
+  0
+}
+
+// The proofs take it that every handle reads the same file.
+test "a dump that's replaced while it's being opened is read from just one file" with scenarios {
+  scenarios.run(print_by_each_handle, autostart: false, () => {
+    write_file("dump", "abc")
+    operation = each(1..=15)
+    (result, change) = sim.pause_at_file_operation(
+      operation,
+      1m,
+      () => run_command(""),
+      _ => {
+        scenarios.main_host().run_function(() => io.save("dump", "ABC") catch e { panic("{e}") })
+      },
+    )
+
+    if operation == 15 { expect change is none }  // So no operation was left out.
+    expect result == CommandResult { stdout: if operation == 1 { "ABC" } else { "abc" } }
+  })
+}

@@ -56,6 +56,30 @@ test "it prints what the walk finds in a sample" {
   expect_same_as_walk(bytes, [1, 16, 33, 64, 0], Sizes { region: 16_384, piece: 5000, batch: 2000 })
 }
 
+// The proof takes it on trust that the cores' results are added up in order.
+test "so it does in whatever order the cores run" {
+  bytes = List.filled_by(30, i => note(u32(i % 3), "x".repeat(i))).flatten() + header(1, 9)
+  section = in_file(bytes)
+  answer = simulate(only: [], () => print_notes(section, [1, 2, 1], Output.stdout(), small_sizes))
+  expect answer.truncated_at == bytes.size - 8
+  expect Stdout.out == walk_listing(bytes, [1, 2, 1]).bytes
+}
+
+test "a lookup fails if any one of its reads does, and has printed nothing wrong" {
+  bytes = note(1, "a") + note(2, "b".repeat(70)) + note(1, "c") + note(2, "")
+  section = in_file(bytes)
+  failing_call = each(0..=20)
+  Fs.failing_calls = [failing_call]
+  _ = print_notes(section, [1, 2], Output.stdout(), small_sizes) catch dump.Unreadable(_) {
+    expect walk_listing(bytes, [1, 2]).bytes.starts_with(Stdout.out)
+    expect failing_call < 20  // So no call was left out.
+    return
+  }
+
+  expect not Disk.read_at returned :failed(_)
+  expect Stdout.out == walk_listing(bytes, [1, 2]).bytes
+}
+
 // After the lookup's first few writes, the section is written over in place, and the dump grows.
 data Change { writes_before: Int, new_section: List<u8> }
 
