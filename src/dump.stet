@@ -166,11 +166,6 @@ pub fn SectionFile.read(self, job: Size, at: Size, edit into: [u8]) {
   file = @handles[job % @handles.size]
   var filled: Size = 0
   while filled < into.size {
-    invariant filled <= into.size
-    invariant every bytes: List<u8> {
-      if @holds(bytes) { appears_at(bytes, into[..filled], at) }
-    }
-
     // This blocks its core, and so costs less than file.read_at, which lets other tasks run.
     match Disk.read_at(file.handle, @offset + at + filled, edit into[filled..]) {
       :ok(0) => fail @changed()

@@ -46,22 +46,14 @@ fn Query.answer(self, take output: Output) -> Answer {
     if succeeds and @section.holds(bytes) { result.is_right(bytes, @types) }
   }
 
-  spec is_shown = output.is_shown
   index = @index_and_print_first(output)
 
   // The regions cover the section, so the walk finds nothing after `next`.
   prove index.truncated_at is not none or index.next >= @section.size
-  prove every bytes: List<u8> {
-    if @section.holds(bytes) {
-      index.truncated_at == first_truncated(bytes, 0)
-        and every note_type: u32 { notes_of_type(bytes, index.next, note_type) == [] }
-    }
-  }
 
   FileIndex { by_slot, truncated_at, output: first_printed, .. } = take index
   var printed = first_printed
   for i in 1..@types.size {
-    invariant printed.is_shown == is_shown
     invariant every bytes: List<u8> {
       if @section.holds(bytes) { printed.written == listing(bytes, @types[..i]) }
     }
@@ -156,11 +148,13 @@ fn Query.index_and_print_first(self, take output: Output) -> FileIndex {
   )
 }
 
+// Whether the index has got past the regions that are done, or has met a truncated note.
 spec fn Query.has_covered(self, index: FileIndex) -> Bool {
   index.truncated_at is not none
     or index.next >= min(index.regions_done * @sizes.region, @section.size)
 }
 
+// Adds the next region in order, and reads it again if its guess was wrong.
 fn Query.add_region(self, edit index: FileIndex, guessed: Indexed?) {
   claim if succeeds { index.output.is_shown == old index.output.is_shown }
   claim if succeeds {
@@ -244,7 +238,7 @@ fn Query.index_region(self, edit window: Window, first: Size, end: Size) -> Inde
 }
 
 fn Query.accept(self, edit index: FileIndex, indexed: Indexed) {
-  require indexed.region.first == index.next
+  proved require indexed.region.first == index.next
   claim if succeeds { index.output.is_shown == old index.output.is_shown }
   claim index.regions_done == old index.regions_done
   claim if succeeds {

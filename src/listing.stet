@@ -50,6 +50,7 @@ pub fn write_notes(section: [u8], note_type: u32, notes: [Note], edit output: Ou
 
   var text = ""
   for i, note in notes {
+    // Each earlier note's line has been written, or is waiting in `text`.
     invariant output.written + text == old output.written + lines(section, note_type, notes[..i])
 
     if notes.get(i + 8) is some(later) { section.prefetch(later.offset) }

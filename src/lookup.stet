@@ -37,7 +37,6 @@ fn print_from_memory(section: [u8], types: [u32], walks: Bool, take output: Outp
   index: Index? = if walks { none } else { Index(section) }
   var answer = Answer { output, truncated_at: none }
   for i, wanted in types {
-    invariant answer.output.written == listing(section, types[..i])
     invariant i == 0 or answer.truncated_at == first_truncated(section, 0)
 
     found = index?.lookup(wanted) else walk(section, wanted)

@@ -44,14 +44,6 @@ pub fn Printout.add(
 
   @text.reserve(notes.sum(note => usual_heading_size + 2 * min(Int(note.length), sizes.region)))
   for i, note in notes {
-    invariant @note_type == old @note_type
-    invariant every bytes: List<u8> {
-      if section.holds(bytes) and (old window).is_part_of(bytes) {
-        window.is_part_of(bytes)
-          and @in_full(bytes) == (old self).in_full(bytes) + lines(bytes, @note_type, notes[..i])
-      }
-    }
-
     if @long_note is not none { panic("no note follows a long one") }
     if note.length > sizes.region {
       @long_note = note
@@ -106,7 +98,6 @@ fn print_long(section: SectionFile, note_type: u32, note: Note, edit output: Out
   listing.add_heading(edit text, note_type, note)
   var at = start
   while at < end_of(note) {
-    invariant start <= at <= end_of(note) and output.is_shown == old output.is_shown
     invariant every bytes: List<u8> {
       if section.holds(bytes) {
         at <= bytes.size

@@ -1,8 +1,8 @@
 // Indexes one region of a section that's in a file, so that each core can take a region of its own.
 import ./dump { SectionFile, Window }
-import ./notes {
-  Note, declared_length, first_truncated, header_size, is_whole, next_offset, notes_of_type, stride,
-}
+import ./notes { Note, first_truncated, header_size, is_whole, notes_of_type, stride }
+
+part regions_proof
 
 // How the work is cut up, in bytes. No answer depends on these, and tests use tiny ones.
 pub data Sizes {
@@ -18,6 +18,7 @@ pub type Wanted {
   low_bytes: [Bool; 256],  // This rules out most other types, faster than the map does.
 }
   claim every note_type, slot in @slots { slot < @slots.size and @low_bytes[note_type % 256] }
+  // No two types share a slot.
   claim every a: u32, b: u32 {
     if @slots.has(a) and @slots.get(a) == @slots.get(b) { a == b }
   }
@@ -42,8 +43,8 @@ pub data Region {
   by_slot: List<List<Note>>,
 }
 
-// Whether a walk from `first` gets to `next`, as far as the truncated note goes. If the region is
-// truncated, that's where.
+// Whether walks from `first` and from `next` stop at the same truncated note, which is the one at
+// `next` if the region is truncated.
 pub spec fn Region.ends_right(self, bytes: [u8]) -> Bool {
   first_truncated(bytes, @first) == first_truncated(bytes, @next)
     and (not @is_truncated or first_truncated(bytes, @next) == @next)
@@ -78,14 +79,11 @@ pub fn Region.add_next_piece(
   end: Size,
   sizes: Sizes,
 ) {
-  require @next < end <= section.size
+  require @next < end <= section.size, not @is_truncated
   claim @first == old @first and @extends(old self)
   claim if succeeds { @next > old @next or @is_truncated }
   claim every bytes: List<u8> {
-    if succeeds
-        and section.holds(bytes)
-        and (old self).is_right(bytes, wanted)
-        and not old @is_truncated {
+    if succeeds and section.holds(bytes) and (old self).is_right(bytes, wanted) {
       @is_right(bytes, wanted) and window.is_part_of(bytes)
     }
   }
@@ -98,6 +96,7 @@ pub fn Region.add_next_piece(
   @is_truncated = @next == start
 }
 
+// Whether each list starts with all that it had before.
 pub spec fn Region.extends(self, earlier: Region) -> Bool {
   @by_slot.size == earlier.by_slot.size
     and every slot in 0..@by_slot.size { earlier.by_slot[slot].is_prefix_of(@by_slot[slot]) }
@@ -105,12 +104,12 @@ pub spec fn Region.extends(self, earlier: Region) -> Bool {
 
 // Adds the notes whose headers are in this piece, which starts at `next`, up to a truncated one.
 fn Region.add_piece(edit self, piece: [u8], section_size: Size, wanted: Wanted) {
+  proved require not @is_truncated
   claim @first == old @first and @next >= old @next and @extends(old self)
   claim every bytes: List<u8> {
     if bytes.size == section_size
         and appears_at(bytes, piece, old @next)
-        and (old self).is_right(bytes, wanted)
-        and not old @is_truncated {
+        and (old self).is_right(bytes, wanted) {
       @is_right(bytes, wanted)
         and (@next + header_size > old @next + piece.size or not is_whole(bytes, @next))
     }
@@ -122,12 +121,11 @@ fn Region.add_piece(edit self, piece: [u8], section_size: Size, wanted: Wanted) 
     invariant @first == old @first
       and @next == start + at
       and @extends(old self)
-      and @is_truncated == old @is_truncated
+      and not @is_truncated
     invariant every bytes: List<u8> {
       if bytes.size == section_size
           and appears_at(bytes, piece, start)
-          and (old self).is_right(bytes, wanted)
-          and not old @is_truncated {
+          and (old self).is_right(bytes, wanted) {
         @is_right(bytes, wanted)
       }
     }
@@ -156,8 +154,6 @@ inline fn add_candidates(
   }
 
   for i, found in candidates {
-    invariant by_slot.size == old by_slot.size
-    invariant every slot in 0..by_slot.size { (old by_slot)[slot].is_prefix_of(by_slot[slot]) }
     invariant every note_type, slot in wanted.slots {
       if slot < by_slot.size {
         by_slot[slot] == (old by_slot)[slot] + notes_at(piece, start, candidates[..i], note_type)
@@ -167,18 +163,6 @@ inline fn add_candidates(
     slot = wanted.slots.get(piece.load_le32(found)) else continue
     by_slot[slot].push(Note { offset: start + found, length: piece.load_le32(found + 4) })
   }
-}
-
-// The notes of one type among those at these places in a piece that begins at `start`.
-spec fn notes_at(piece: [u8], start: Int, places: [Size], note_type: u32) -> [Note] {
-  at = places.last() else return []
-  notes_at(piece, start, places[..places.size - 1], note_type)
-    + note_at(piece, start, at, note_type)
-}
-
-spec fn note_at(piece: [u8], start: Int, at: Int, note_type: u32) -> [Note] {
-  if piece.le32(at) != note_type or not (0 <= start + at <= 1 << 56) { return [] }
-  [Note { offset: start + at, length: piece.le32(at + 4) else 0 }]
 }
 
 const candidate_limit = 256
@@ -208,7 +192,6 @@ fn find_candidates(
 
   var count: Size = 0, at = from
   while at <= piece.size - header_size and count < candidate_limit {
-    invariant count <= candidate_limit and at >= from
     invariant every bytes: List<u8> {
       start = bytes.size - room
       if appears_at(bytes, piece, start) {
@@ -225,8 +208,6 @@ fn find_candidates(
     candidates[count] = at
     count += Int(wanted.low_bytes[piece[at]])
     at += stride(length)
-    prove candidates[..count]
-      == if wanted.low_bytes[piece[here]] { listed + [here] } else { listed }
     prove every bytes: List<u8> {
       start = bytes.size - room
       if appears_at(bytes, piece, start) {
@@ -238,62 +219,6 @@ fn find_candidates(
   }
 
   (count, at)
-}
-
-// Whether a walk gets from one place in a piece to another, and finds its wanted notes among those
-// that are listed.
-spec fn has_crossed(
-  bytes: [u8],
-  piece: [u8],
-  start: Int,
-  from: Int,
-  to: Int,
-  wanted: Wanted,
-  listed: [Size],
-) -> Bool {
-  first_truncated(bytes, start + from) == first_truncated(bytes, start + to)
-    and every note_type, _ in wanted.slots {
-      are_between(
-        bytes,
-        start + from,
-        start + to,
-        note_type,
-        notes_at(piece, start, listed, note_type),
-      )
-    }
-}
-
-proof fn cross_note(
-  bytes: [u8],
-  piece: [u8],
-  start: Int,
-  from: Int,
-  at: Size,
-  wanted: Wanted,
-  listed: [Size],
-) {
-  require appears_at(bytes, piece, start), at + 8 <= piece.size
-  require start + at + 8 + piece.load_le32(at + 4) <= bytes.size
-  require has_crossed(bytes, piece, start, from, at, wanted, listed)
-  claim has_crossed(
-    bytes,
-    piece,
-    start,
-    from,
-    at + stride(piece.load_le32(at + 4)),
-    wanted,
-    if wanted.low_bytes[piece[at]] { listed + [at] } else { listed },
-  )
-
-  prove bytes.le32(start + at) == piece.load_le32(at)
-  prove declared_length(bytes, start + at) == piece.load_le32(at + 4)
-  prove next_offset(bytes, start + at) == start + at + stride(piece.load_le32(at + 4))
-  prove piece.load_le32(at) % 256 == piece[at]
-  prove every note_type: u32 {
-    notes_of_type(bytes, start + at, note_type)
-      == note_at(piece, start, at, note_type)
-        + notes_of_type(bytes, next_offset(bytes, start + at), note_type)
-  }
 }
 
 // Only the notes before a region can say where its first note is. But bytes that aren't a header
