@@ -92,6 +92,32 @@ test "a section that's read into memory never mixes two versions of a dump" with
   })
 }
 
+fn print_whole() -> u8 {
+  whole = read_extent(io.open("dump"), Extent { offset: 0, length: none }, 2) catch _ { return 2 }
+  Stdout.write(whole)
+  0
+}
+
+test "a whole dump that changes while it's read into memory is read again" with scenarios {
+  scenarios.run(print_whole, autostart: false, () => {
+    write_file("dump", "abcdefgh")
+    operation = each(1..=12)
+    later = each("ABCD", "ABCDEFGH", "ABCDEFGHIJ", "abcdefghij")
+    (result, change) = sim.pause_at_file_operation(
+      operation,
+      1m,
+      () => run_command(""),
+      _ => {
+        _ = tasks.sleep(1s)  // The change gets a later time.
+        write_file("dump", later)
+      },
+    )
+
+    if operation == 12 { expect change is none }  // So no operation was left out.
+    expect result.exit_code == 0 and (result.stdout == "abcdefgh" or result.stdout == later)
+  })
+}
+
 // A program that opens the dump three times, and prints a byte that it reads through each handle.
 fn print_by_each_handle() -> u8 {
   {
