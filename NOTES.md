@@ -6,13 +6,14 @@
 - **Is a section that ends inside a header truncated?** It's taken to be, at that header's offset.
 - **Is a last note that lacks only its padding truncated?** It's taken to be whole, since its declared length doesn't run past the end.
 - **May the walk that `bench` times use several cores?** The spec calls it linear, so it's taken to visit each note in turn on one core. That's about half of the time of a `bench` of large dumps.
+- **Should a `lookup` refuse any dump that grows while it runs?** One that's only added to is accepted, as it always was. The price is that a larger dump that's written over it is accepted too, if it matches all that had been found so far. The answer is then the right one for the new dump, up to the old one's size.
 
 ## Rules that must always hold
 1. For any dump and note type, the index gives me the same notes in the same order as the walk.
 2. I get every note of my type that comes before the first truncated note, and no other.
 3. Both lookups stop at the first note whose declared length runs past the end of the section, and both tell me its offset.
 4. No payload that I'm given extends beyond the section.
-5. I'm only shown a timing for inputs on which the walk and the index agreed.
+5. I'm only shown a timing for inputs on which the walk and the index agreed, and both times are for all the types that are listed.
 6. When the difference between them can't be told from noise, I'm told so, and no speedup is claimed.
 
 ## Other rules

@@ -40,7 +40,7 @@ A section is a run of notes. Each has a 32-bit type, a 32-bit length, both littl
 | 4 | `bench` found that the two lookups disagreed on a dump, and gave no timing for it |
 
 ## Time and memory
-`lookup` leaves a section of over 4 MiB in its file. All cores index it in one pass, for just the types that you asked for, at about 4 bytes a note. The first type's notes are printed during that pass, and the others' payloads are then read back, so put the commonest type first. The index isn't saved between runs.
+`lookup` leaves a section of over 4 MiB in its file. All cores index it in one pass, for just the types that you asked for, at about 4 bytes a note. The first type's notes are printed during that pass, and the others' payloads are then read back, so put the commonest type first. The index isn't saved between runs. If the dump grows meanwhile, the lookup is done a second time without printing, to see that it was only added to.
 
 `bench`, `--walk`, a smaller section and a dump that comes through a pipe hold the section in memory, one dump at a time. The index there has every type. It adds about 4 bytes for each note and 80 for each different type, so a section in which every note has its own type can need 11 times its size. `--walk` needs no index.
 
@@ -52,15 +52,28 @@ A section is a run of notes. Each has a 32-bit type, a 32-bit length, both littl
 | `bench` of five dumps from 4 KiB to 4 GiB | 14 to 17 s | 4.2 GiB |
 
 ## What's proved
-For any section that's held in memory and any type, as long as memory doesn't run out:
-- The index returns the same notes as the walk, in the same order, and the same truncated note.
-- Those are exactly the notes of that type that come before the first truncated note, and the offset that's returned is that note's.
-- No returned payload extends beyond the section, or overlaps another.
-- Walking a section and building its index always finish, and never crash.
+**Every `lookup`,** by the walk, by the index in memory or by the index in a large file, for any section and any types. If it exits with 0 or 1:
+- It has printed exactly the notes of each type that come before the first truncated note, in order, each with its own payload. So the index prints what the walk does.
+- It exits with 1 just if there's a truncated note, and the offset that it reports is that note's.
+- No payload extends beyond the section, or overlaps another. A section that's left in its file is never read beyond its ends.
 
-Agreement is also checked on every run of `bench`, for each type that it times. It's proved that no lookup is timed unless that check has passed, and that types on which the two agree aren't refused.
+**In memory,** walking a section and building its index always finish and never crash, unless memory runs out. The index that `bench` times returns what the walk does.
+
+**`bench`** checks on every run that the two agree, for each type that it times. It's proved that:
+- No lookup is timed unless that check has passed, and types on which the two agree aren't refused.
+- After one warm-up round, both lookups are timed on all the types that the summary lists.
+- If the timing library can't tell the two times apart, the summary says so and gives no speedup. Nor is one claimed for a difference of 5% or less, or if the walk is too quick for the clock. If only the index is, the most that's claimed is `at least` some figure.
+
+### Where the proofs stop
+- They start from the section. For one that's left in its file, they hold if every read gives that section's bytes, so they say nothing of a dump that's overwritten meanwhile.
+- They say what a lookup prints if it finishes. That a lookup in a large file does finish, and doesn't crash or refuse a good dump, is only tested.
+- The prover can't follow what several cores print. It's proved that all of a lookup's lines go through one value that can't be copied, that each write to it prints just what it's given, and that those writes add up to the right lines.
+- They take it from Stet's libraries that the cores' results are added up in order, and that the warm-up round isn't counted. Both are tested.
 
 ## What's only tested
-**An indexed `lookup` in a file whose section is over 4 MiB has code of its own, which is only tested.** Its output and its truncated note are compared with the walk's, on generated sections that are cut into tiny regions, on payloads that look like notes, and through the built program on one core and on four. That it reads nothing beyond the section is checked on every read.
+- **Noticing that a dump has changed.** That goes by its size and its time of modification, and then by a 64-bit checksum if it has grown. The tests overwrite dumps and add to them in the middle of a lookup. A change that keeps both the size and the time can be missed.
+- **That enough rounds agree before a speedup is claimed.** The verdict is compared with an exact sign test on generated rounds. On pure noise, it has to claim a difference less than one time in 25.
+- **That `bench` goes on past a dump on which the lookups disagree, and exits with 4.** The tests give it a faulty index.
+- Reading the arguments, cutting the section out of the dump, the wording of messages, making samples, choosing the types to time, and the figures, including which lookup each time belongs to.
 
-Reading the arguments, cutting the section out of the dump, printing, making samples, choosing the types to time, the figures and the verdict on noise are only tested too. The tests also compare both lookups with generated sections whose notes are known, and run the built program on a dump of over 4 GiB.
+The tests also compare the lookups with generated sections whose notes are known, and run the built program on one core and on four, and on a dump of over 4 GiB.
