@@ -74,6 +74,6 @@ A section is a run of notes. Each has a 32-bit type, a 32-bit length, both littl
 - **Noticing that a dump has changed.** That goes by its size and its time of modification, and then by a 64-bit checksum if it has grown. The tests overwrite dumps and add to them in the middle of a lookup. A change that keeps both the size and the time can be missed.
 - **That enough rounds agree before a speedup is claimed.** The verdict is compared with an exact sign test on generated rounds. On pure noise, it has to claim a difference less than one time in 25.
 - **That `bench` goes on past a dump on which the lookups disagree, and exits with 4.** The tests give it a faulty index.
-- Reading the arguments, cutting the section out of the dump, the wording of messages, making samples, choosing the types to time, and the figures, including which lookup each time belongs to.
+- Reading the arguments, cutting the section out of the dump, the wording of messages, handing the exit code on from `main`, making samples, choosing the types to time, and the figures, including which lookup each time belongs to.
 
 The tests also compare the lookups with generated sections whose notes are known, and run the built program on one core and on four, and on a dump of over 4 GiB.

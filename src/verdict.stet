@@ -24,7 +24,7 @@ pub fn judge(timings: Timings) -> Verdict {
   // No speedup is claimed for a difference of 5% or less, or from a time that's too short for the
   // clock. That enough rounds agree on it is only tested.
   claim if result is :faster(ratio) | :at_least(ratio) { ratio > 1.05 }
-  claim if result is :slower(ratio) { ratio < 0.9524 }
+  claim if result is :slower(ratio) { ratio < 1.0 / 1.05 }
   claim if timings.walk.is_too_short() { result is :too_quick }
   claim if timings.index.is_too_short() { result is :at_least(_) | :too_quick }
 
