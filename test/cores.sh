@@ -55,3 +55,13 @@ grep -q 'changed' err
 look_up_during dd if=/dev/zero of=sample bs=1048576 count=70 conv=notrunc status=none
 [ "$(cat code)" = 2 ]
 grep -q 'changed' err
+
+# The dump is replaced in place by one of the same size and time, as when both came from one archive.
+"$PROGRAM" sample 32M > sample
+head -c 33554432 /dev/zero > zeros
+touch -t 200101010000 sample zeros
+sleep 0.1
+overwrite_sample() { sleep 0.5; cp -p zeros sample; }
+look_up_during overwrite_sample
+[ "$(cat code)" = 2 ] || { echo "an overwritten dump gave exit code $(cat code)"; exit 1; }
+grep -q 'changed' err
