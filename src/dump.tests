@@ -1,3 +1,4 @@
+import file_details
 import sim
 import system { FakeDisk }
 import tasks
@@ -115,6 +116,43 @@ test "a whole dump that changes while it's read into memory is read again" with 
 
     if operation == 12 { expect change is none }  // So no operation was left out.
     expect result.exit_code == 0 and (result.stdout == "abcdefgh" or result.stdout == later)
+  })
+}
+
+// Writes over the dump in place, and then puts its time of modification back, as `cp -p` does.
+fn overwrite_keeping_time(contents: Str) {
+  scenarios.main_host().run_function(() => {
+    {
+      file = io.open_to_write("dump")
+      modified = file.stat().modified
+      file.write_at(0, contents)
+      file_details.set_metadata(file, modified: modified)
+    } catch e {
+      panic("{e}")
+    }
+  })
+}
+
+test "nor are two versions mixed if they have the same size and time" with scenarios {
+  is_whole = each(true, false)
+  scenarios.run(() => if is_whole { print_whole() } else { print_part() }, autostart: false, () => {
+    write_file("dump", "abcdefgh")
+    operation = each(1..=12)
+    later = each("ABCDEFGH", "abcdefgh")
+    (result, change) = sim.pause_at_file_operation(
+      operation,
+      1m,
+      () => run_command(""),
+      _ => {
+        _ = tasks.sleep(1s)
+        overwrite_keeping_time(later)
+      },
+    )
+
+    if operation == 12 { expect change is none }  // So no operation was left out.
+    (first, second) = if is_whole { ("abcdefgh", later[..]) } else { ("bcdefg", later[1..7]) }
+    is_refused = not is_whole and first != second and result == CommandResult { exit_code: 2 }
+    expect is_refused or [first, second].any(stdout => result == CommandResult { stdout })
   })
 }
 

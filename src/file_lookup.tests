@@ -1,5 +1,7 @@
+import file_details
 import io
 import system { FakeDisk, FakeStdout }
+import tasks
 import ./fixtures { Kind, Plan, dump_around, header, in_file, note, plain_listing }
 import ./notes { walk }
 import ./sample
@@ -80,8 +82,20 @@ test "a lookup fails if any one of its reads does, and has printed nothing wrong
   expect Stdout.out == walk_listing(bytes, [1, 2]).bytes
 }
 
-// After the lookup's first few writes, the section is written over in place, and the dump grows.
-data Change { writes_before: Int, new_section: List<u8> }
+// After the lookup's first few writes, the section is written over in place.
+data Change {
+  writes_before: Int,
+  new_section: List<u8>,
+  grows: Bool = true,
+  keeps_time: Bool = false,  // Whether the time of modification is put back, as by `cp -p`.
+}
+
+fn Change.make(self, dump: io.File) {
+  modified = dump.stat().modified
+  dump.write_at(0, dump_around(@new_section))
+  if @grows { dump.add(note(1, "more")) }
+  if @keeps_time { file_details.set_metadata(dump, modified: modified) }
+}
 
 // A reader of the output who makes that change.
 shared type Meddler { change: Change, dump: io.File, out: List<u8> = [] }
@@ -91,7 +105,7 @@ Meddler is Stdout {
 
   fn write_unbuffered(edit self, data: [u8], _more_ms: Int) -> Stdout.write_unbuffered {
     if @change.writes_before == 0 {
-      @dump.write_at(0, dump_around(@change.new_section) + note(1, "more")) catch e { panic("{e}") }
+      @change.make(@dump) catch e { panic("{e}") }
     }
 
     @change.writes_before -= 1
@@ -103,6 +117,7 @@ Meddler is Stdout {
 // Returns what was printed, and the truncated note.
 fn meddled_lookup(bytes: [u8], types: [u32], sizes: Sizes, change: Change) -> (Text, Size?) {
   section = in_file(bytes)
+  _ = tasks.sleep(1s)  // The change gets a later time.
   with Stdout = (Meddler { change, dump: io.open_to_write("dump") }) {
     truncated_at = print_notes(section, types, Output.stdout(), sizes).truncated_at
     (Stdout.out.utf8_lossy(), truncated_at)
@@ -149,14 +164,17 @@ test "a dump that's overwritten never gives an answer that's right for neither v
   tiny: TinySizes,
   writes_before: u8,
 ) {
+  (grows, keeps_time) = (each(true, false), each(true, false))
   bytes = note(1, "a") + plan.section() + note(1, "b")
   var new_section = copy bytes
   for (at, byte) in damage { new_section[Int(at) % bytes.size] = byte }
 
-  change = Change { writes_before: writes_before % 4, new_section }
+  change = Change { writes_before: writes_before % 4, new_section, grows, keeps_time }
   answer = meddled_lookup(bytes, [1, 0, 1], tiny.sizes(), change) catch dump.Unreadable(e) {
     expect e is :io(io.Error { reason: :changed, .. })
-    expect new_section != bytes
+
+    // One that's left as it was is only refused if it has a new time and the same size.
+    expect new_section != bytes or not (grows or keeps_time)
     return
   }
 
