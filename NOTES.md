@@ -22,8 +22,8 @@
 - A section that `--offset` and `--length` put partly outside the dump is refused, and isn't shortened to fit.
 - A dump may come through a pipe, but then all of it is the section.
 - An indexed `lookup` reads a section of over 4 MiB while it prints. If a read fails, or the dump is written to or shrinks meanwhile, it exits with 2, and what it has printed can't be relied on.
-- A dump that's only added to during such a `lookup` is read up to the size that it had at first. To tell that from one that was overwritten by a larger one, the lookup is done again without printing, and exits with 2 unless it finds the same.
-- A section that's held in memory is read again if the dump changed while it was read. With `--offset` or `--length`, it's refused with 2 if the two readings differ.
+- A dump that's only added to during such a `lookup` is read up to the size that it had at first. To tell that from one that was overwritten by a larger one, the lookup is done again without printing, and exits with 2 unless it finds the same. The same check is made of a dump that was touched but has its old size and time of modification, as after a rename or `cp -p`.
+- A section that's held in memory is read again if the dump changed while it was read. It's refused with 2 if it keeps changing, or with `--offset` or `--length`, if two readings differ.
 - A sample is the same for the same size. Its size is rounded down to a multiple of four, and one under eight bytes is empty.
 - `bench` times every regular file that's directly in the folder, whatever its name. It names each link, folder or device that it skips, and refuses a folder with no files.
 - `bench` times a truncated dump like any other, and that alone doesn't change its exit code.

@@ -1,7 +1,8 @@
 // Reads the notes section out of a dump.
 import cores
+import file_details { metadata_of }
 import io
-import unix { Process }
+import unix { Metadata, Process }
 
 // Where the section is in a dump. With no length, it runs to the dump's end.
 pub data Extent { offset: Size, length: Size? }
@@ -25,13 +26,13 @@ pub fn read_section(path: Path, extent: Extent) -> List<u8> {
 }
 
 fn read_extent(file: io.File, extent: Extent, piece_size: Size) -> List<u8> {
-  stat = file.stat()
+  stat = metadata_of(file)
   if not extent.is_whole() {
     size = section_size(file, stat, extent)
     part = read_in_pieces(file, extent.offset, size, piece_size) else fail file.error(:changed)
 
     // A dump that was only added to reads the same again.
-    if file.stat() != stat and read_in_pieces(file, extent.offset, size, piece_size) != part {
+    if was_touched(file, stat) and not still_has(file, extent.offset, part, piece_size) {
       fail file.error(:changed)
     }
 
@@ -40,16 +41,47 @@ fn read_extent(file: io.File, extent: Extent, piece_size: Size) -> List<u8> {
 
   if stat.kind is :file and stat.size > piece_size {
     section = read_in_pieces(file, 0, stat.size, piece_size)
-    if take section is some(bytes) and file.stat() == stat { return bytes }
+    if take section is some(bytes) and not was_touched(file, stat) { return bytes }
   }
 
-  // This also copes with a pipe, and with a dump that's changing.
-  file.read_all()
+  read_until_steady(file, piece_size)
+}
+
+const most_readings = 3
+
+// Reads the whole of a pipe, or of a dump that may be changing. `read_all` isn't enough by itself,
+// as it misses a change that keeps the size and the time of modification.
+fn read_until_steady(file: io.File, piece_size: Size) -> List<u8> {
+  for _ in 0..most_readings {
+    stat = metadata_of(file)
+    bytes = file.read_all()
+    if stat.kind is not :file or not was_touched(file, stat) { return bytes }
+    if bytes.size >= stat.size and still_has(file, 0, bytes, piece_size) { return bytes }
+  }
+
+  fail file.error(:changed)
+}
+
+// Whether anything may have been written since. A writer can put the time of modification back, as
+// `cp -p` does, but not the time of change. That one also moves for a rename or a chmod.
+fn was_touched(file: io.File, earlier: Metadata) -> Bool {
+  now = metadata_of(file)
+  (now.size, now.modified, now.changed) != (earlier.size, earlier.modified, earlier.changed)
+}
+
+// Compares a piece at a time, so that a large section isn't held twice.
+fn still_has(file: io.File, offset: Size, bytes: [u8], piece_size: Size) -> Bool {
+  for at in 0..bytes.size by piece_size {
+    piece = bytes[at..min(at + piece_size, bytes.size)]
+    if file.read_exact(offset + at, piece.size) is not some(now) or now != piece { return false }
+  }
+
+  true
 }
 
 fn Extent.is_whole(self) -> Bool { @offset == 0 and @length is none }
 
-fn section_size(file: io.File, stat: io.Stat, extent: Extent) -> Size {
+fn section_size(file: io.File, stat: Metadata, extent: Extent) -> Size {
   // A pipe has no size, and would pass for an empty dump.
   if stat.kind is not :file { fail file.error(:not_file) }
 
@@ -88,7 +120,7 @@ fn read_in_pieces(file: io.File, offset: Size, size: Size, piece_size: Size) -> 
 pub type SectionFile {
   // Cores that read through one handle slow each other down, so the file is opened several times.
   handles: List<io.File>,
-  stat: io.Stat,
+  stat: Metadata,
   offset: Size,
   pub readonly size: Size,
 } where handles.size > 0
@@ -120,7 +152,7 @@ pub fn open_section(
 
 fn open_extent(path: Path, extent: Extent, handle_count: Int, small_size: Size) -> Section {
   file = io.open(path)
-  stat = file.stat()
+  stat = metadata_of(file)
   size = if stat.kind is :file { section_size(file, stat, extent) } else { 0 }
   if size <= small_size {
     return :in_memory(read_extent(file, extent, usual_piece_size))
@@ -130,7 +162,7 @@ fn open_extent(path: Path, extent: Extent, handle_count: Int, small_size: Size) 
   for _ in 1..handle_count {
     // One handle is enough to get the answer.
     another = io.open(path) catch _ { break }
-    if not another.stat().is_same_file(stat) { break }
+    if not metadata_of(another).is_same_file(stat) { break }
     handles.push(another)
   }
 
@@ -175,13 +207,14 @@ pub fn SectionFile.read(self, job: Size, at: Size, edit into: [u8]) {
   }
 }
 
-// Whether the dump is larger than when it was opened. It may then have been added to, or have been
-// overwritten by a larger one. This fails if the dump was written to and hasn't grown.
-pub fn SectionFile.has_grown(self) -> Bool {
-  now = @handles[0].stat() catch e { fail Unreadable.io(e) }
+// Whether only reading the section again can tell if it has changed. A dump that has grown may have
+// been added to, and one with the same size and time may just have been renamed. Either may have
+// been overwritten. This fails if the dump was plainly written to and hasn't grown.
+pub fn SectionFile.may_have_changed(self) -> Bool {
+  now = metadata_of(@handles[0]) catch e { fail Unreadable.io(e) }
   if now.size > @stat.size { return true }
   if (now.size, now.modified) != (@stat.size, @stat.modified) { fail @changed() }
-  false
+  now.changed != @stat.changed
 }
 
 pub fn SectionFile.changed(self) -> Unreadable { :io(@handles[0].error(:changed)) }

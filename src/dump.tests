@@ -48,18 +48,18 @@ test "a window counts from the start of the section"
   expect not window.has(0, 2) and not window.has(2, 5)
 }
 
-test "a dump that shrinks while it's open has changed, and one that grows has only grown"
+test "a dump that shrinks while it's open has changed, and one that grows may not have"
     with Fs, Disk, FileInfo, FileControl = FakeDisk.new() {
   Fs.files["dump"] = copy "abcdef".bytes
   section = open_in_file(Extent { offset: 0, length: none })
-  expect not section.has_grown()
+  expect not section.may_have_changed()
   io.open_to_write("dump").add("g")
-  expect section.has_grown()
+  expect section.may_have_changed()
 
   io.open_to_write("dump").resize(5)
   var window = Window(0)
   expect window.load(section, 0, 6) fails :io(io.Error { reason: :changed, .. })
-  expect section.has_grown() fails :io(io.Error { reason: :changed, .. })
+  expect section.may_have_changed() fails :io(io.Error { reason: :changed, .. })
 }
 
 // A program that prints a part of the dump, which it reads two bytes at a time.

@@ -27,8 +27,8 @@ pub fn print_notes(
   query = Query { section, types, wanted: Wanted(types), sizes }
   answer = query.answer(output)
 
-  // A dump that was only added to gives the same answer again.
-  if section.has_grown() {
+  // A dump that was only added to, or renamed, gives the same answer again.
+  if section.may_have_changed() {
     again = query.answer(Output.hidden())
     if again.output.checksum != answer.output.checksum { fail section.changed() }
   }

@@ -145,6 +145,16 @@ test "so it is if the notes that differ weren't printed, but lie in other places
   })
 }
 
+test "so is one that's overwritten by a dump of the same size and time" {
+  bytes = note(1, "old!").repeat(30)
+  new_section = note(1, "new!").repeat(30)
+  change = Change { writes_before: 0, new_section, grows: false, keeps_time: true }
+  expect meddled_lookup(bytes, [1], small_sizes, change) fails :io(io.Error {
+    reason: :changed,
+    ..,
+  })
+}
+
 test "a dump that's added to is read up to the size that it had" (
   plan: Plan,
   kinds: [Kind; 3],

@@ -47,6 +47,14 @@ look_up_during add_to_sample
 [ "$(cat code)" = 0 ]
 cmp expected actual
 
+# Nor is it disturbed by a change to the dump's name or mode.
+rename_sample() { chmod 600 sample; mv sample renamed; }
+"$PROGRAM" sample 32M > sample
+look_up_during rename_sample
+[ "$(cat code)" = 0 ]
+cmp expected actual
+mv renamed sample
+
 look_up_during touch -t 200101010000 sample
 [ "$(cat code)" = 2 ]
 grep -q 'changed' err
