@@ -27,6 +27,16 @@ test "a summary has the time per lookup, the throughput and the speedup" {
   ]
 }
 
+// On a large dump the walk runs out of time, and the index goes on alone with the cache to itself.
+test "the times and the speedup agree even if the index ran for more rounds than the walk" {
+  lines = summary_of(List.filled(6, 1e6), List.filled(6, 1500.0) + List.filled(94, 500.0)).lines()
+  expect lines[3..] == [
+    "  walk      1.00 ms per lookup  1000 MiB/s  spread 0.0%",
+    "  index     1.50 us per lookup   651 GiB/s  spread 0.0%",
+    "  speedup  667x: the index is faster",
+  ]
+}
+
 test "an index that's slower is called slower" {
   expect summary_of(steady(50.0), steady(100.0)).lines()[5]
     == "  speedup  0.50x: the index is slower"
