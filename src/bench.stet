@@ -5,7 +5,13 @@ import ./index { Index }
 import ./notes { walk }
 
 // Each is the time of one lookup, averaged over the types that were looked up.
-pub data Timings { walk: timing.Case, index: timing.Case }
+pub type Timings { pub readonly walk: timing.Case, pub readonly index: timing.Case }
+  // Both were timed in the same rounds, so that one can be compared with the other.
+  claim @walk.samples_ns.size == @index.samples_ns.size
+
+pub fn Timings.new(walked: timing.Case, indexed: timing.Case) -> Timings {
+  Timings { walk: walked, index: indexed }
+}
 
 pub data Disagreement { note_type: u32 }
 
@@ -63,10 +69,10 @@ pub fn time_lookups(section: [u8], index: Index, types: [u32], time: Duration) -
     is_warm = true
   })
 
-  Timings {
-    walk: report.get("walk") else panic("the walk was timed"),
-    index: report.get("index") else panic("the index was timed"),
-  }
+  Timings(
+    report.get("walk") else panic("the walk was timed"),
+    report.get("index") else panic("the index was timed"),
+  )
 }
 
 // A walk reads the same memory whatever the type, so one type is enough to warm it up.

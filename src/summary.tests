@@ -7,10 +7,10 @@ fn summary_of(walk: List<F64>, index: List<F64>) -> Summary {
     truncated_at: none,
     types: [1, 0],
     build_ns: 2.5e6,
-    timings: Timings {
-      walk: timing.Case { name: "walk", samples_ns: walk, overhead_ns: 1.0 },
-      index: timing.Case { name: "index", samples_ns: index, overhead_ns: 1.0 },
-    },
+    timings: Timings(
+      timing.Case { name: "walk", samples_ns: walk, overhead_ns: 1.0 },
+      timing.Case { name: "index", samples_ns: index, overhead_ns: 1.0 },
+    ),
   }
 }
 
@@ -35,6 +35,19 @@ test "the times and the speedup agree even if the index ran for more rounds than
     "  index     1.50 us per lookup   651 GiB/s  spread 0.0%",
     "  speedup  667x: the index is faster",
   ]
+}
+
+test "no figure depends on a round that only one lookup ran" (
+  first: (u16, u16),
+  later: List<(u16, u16)>,
+  alone: List<u16>,
+) {
+  rounds = [first] + later
+  walk = rounds.map(round => F64(round.0))
+  index = rounds.map(round => F64(round.1))
+  extra = alone.map(sample => F64(sample))
+  expect summary_of(walk, index + extra).lines() == summary_of(walk, index).lines()
+  expect summary_of(walk + extra, index).lines() == summary_of(walk, index).lines()
 }
 
 test "an index that's slower is called slower" {

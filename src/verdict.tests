@@ -1,10 +1,10 @@
 import random
 
 fn timings_of(walk: List<F64>, index: List<F64>, overhead_ns: F64 = 1.0) -> Timings {
-  Timings {
-    walk: timing.Case { name: "walk", samples_ns: walk, overhead_ns },
-    index: timing.Case { name: "index", samples_ns: index, overhead_ns },
-  }
+  Timings(
+    timing.Case { name: "walk", samples_ns: walk, overhead_ns },
+    timing.Case { name: "index", samples_ns: index, overhead_ns },
+  )
 }
 
 // The chance that so many tosses of a coin come out this lopsided, either way.
