@@ -13,7 +13,7 @@
 2. I get every note of my type that comes before the first truncated note, and no other.
 3. Both lookups stop at the first note whose declared length runs past the end of the section, and both tell me its offset.
 4. No payload that I'm given extends beyond the section.
-5. I'm only shown a timing for inputs on which the walk and the index agreed, and both times are for all the types that are listed.
+5. I'm only shown a timing for inputs on which the walk and the index agreed, and both times are for all the types that are listed. The times and the speedup come from the same rounds.
 6. When the difference between them can't be told from noise, I'm told so, and no speedup is claimed.
 
 ## Other rules

@@ -29,6 +29,7 @@ A section is a run of notes. Each has a 32-bit type, a 32-bit length, both littl
 - The types are the dump's commonest, a middling one, its rarest and an absent one, unless you choose with `--type`. A lookup's time is the mean over those types, in the median round. It covers listing the notes, but not reading the file or the payloads.
 - The section is in memory, and the walk, the build and the index are each timed on one core. The walk visits every note in turn, and prefetches the memory ahead of it.
 - The throughput is the section's size divided by that time. The index skips nearly all of the section, so it can be far above the speed of memory.
+- The two take turns, in up to 100 rounds, and only the rounds that both ran count. On a dump of gigabytes that's as few as six, and in each the index starts with its cache emptied by the walk. A longer `--time` gives it longer to recover, which can double the speedup.
 - The spread is the interquartile range of the rounds. The speedup compares the two round by round, and leaves out the build, which is timed just once and costs one or two walks on a large sample.
 - If the difference is under 5%, the rounds don't agree on it, or the walk is too quick for the clock, it says that `the difference can't be told from noise` and gives no speedup. `--time 2s` times each lookup for longer. If only the index is too quick for the clock, the speedup is given as `at least` some figure.
 
@@ -62,13 +63,14 @@ A section is a run of notes. Each has a 32-bit type, a 32-bit length, both littl
 **`bench`** checks on every run that the two agree, for each type that it times. It's proved that:
 - No lookup is timed unless that check has passed, and types on which the two agree aren't refused.
 - After one warm-up round, both lookups are timed on all the types that the summary lists.
+- The summary has as many rounds of one lookup as of the other.
 - If the timing library can't tell the two times apart, the summary says so and gives no speedup. Nor is one claimed for a difference of 5% or less, or if the walk is too quick for the clock. If only the index is, the most that's claimed is `at least` some figure.
 
 ### Where the proofs stop
 - They start from the section. For one that's left in its file, they hold if every read gives that section's bytes, so they say nothing of a dump that's overwritten meanwhile.
 - They say what a lookup prints if it finishes. That a lookup in a large file does finish, and doesn't crash or refuse a good dump, is only tested.
 - The prover can't follow what several cores print. It's proved that all of a lookup's lines go through one value that can't be copied, that each write to it prints just what it's given, and that those writes add up to the right lines.
-- They take it from Stet's libraries that the cores' results are added up in order, and that the warm-up round isn't counted. Both are tested.
+- They take it from Stet's libraries that the cores' results are added up in order, that the warm-up round isn't counted, and that a lookup that runs out of time has the first rounds. All three are tested.
 
 ## What's only tested
 - **Noticing that a dump has changed.** That goes by its size and its times of modification and of change, and then by reading it again. The tests overwrite dumps and add to them in the middle of a lookup. A change that moves none of the three is missed, as when a program writes through a memory mapping that it was already using.

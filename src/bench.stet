@@ -9,8 +9,15 @@ pub type Timings { pub readonly walk: timing.Case, pub readonly index: timing.Ca
   // Both were timed in the same rounds, so that one can be compared with the other.
   claim @walk.samples_ns.size == @index.samples_ns.size
 
+// A slow lookup runs out of time first, and the other then has the cache to itself and speeds up.
+// So this leaves out the rounds that only one of them ran.
 pub fn Timings.new(walked: timing.Case, indexed: timing.Case) -> Timings {
-  Timings { walk: walked, index: indexed }
+  rounds = min(walked.samples_ns.size, indexed.samples_ns.size)
+  Timings { walk: first_rounds(walked, rounds), index: first_rounds(indexed, rounds) }
+}
+
+fn first_rounds(case: timing.Case, rounds: Size) -> timing.Case {
+  timing.Case { ..case, samples_ns: copy case.samples_ns[..rounds] }
 }
 
 pub data Disagreement { note_type: u32 }

@@ -57,3 +57,24 @@ test "the library doesn't count the first round" with FineClock = ManualClock {}
 
   expect report.cases[0].samples_ns.all(sample => 10_000.0 <= sample < 10_010.0)
 }
+
+// Timings.new rests on this.
+test "a case that runs out of time has the first rounds" with FineClock = ManualClock {} {
+  inputs = timing.inputs([1])
+  var round = 0
+  report = timing.run(timing.Options { time_per_case: 10ms }, (edit bench) => {
+    for (name, cost) in [("slow", 10_000_000), ("quick", 10_000)] {
+      bench.time(name, inputs, input => {
+        FineClock.now += cost + 100 * round
+        input
+      })
+    }
+
+    round += 1
+  })
+
+  expect report.cases.map(case => case.samples_ns.size) == [6, 100]
+  for i, slow in report.cases[0].samples_ns {
+    expect (slow - report.cases[1].samples_ns[i] - 9_990_000.0).abs() < 10.0
+  }
+}
