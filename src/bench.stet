@@ -98,8 +98,18 @@ fn time_round(edit bench: timing.Bench, section: [u8], index: Index, types: timi
   claim before timing.Bench.time<u32>(_, _, inputs, _) { identical(inputs, types) }
   claim timing.Bench.time(name: "walk") called and timing.Bench.time(name: "index") called
 
-  bench.time("walk", types, wanted => walk(section, wanted))
-  bench.time("index", types, wanted => index.lookup(wanted))
+  // Each timed call looks up the type that it's given, in the whole section.
+  bench.time("walk", types, wanted => {
+    claim result == walk(section, wanted)
+
+    walk(section, wanted)
+  })
+
+  bench.time("index", types, wanted => {
+    claim result == index.lookup(wanted)
+
+    index.lookup(wanted)
+  })
 }
 
 pub spec fn agree_on(section: [u8], index: Index, types: [u32]) -> Bool {
