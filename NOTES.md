@@ -6,7 +6,10 @@
 - **Is a section that ends inside a header truncated?** It's taken to be, at that header's offset.
 - **Is a last note that lacks only its padding truncated?** It's taken to be whole, since its declared length doesn't run past the end.
 - **May the walk that `bench` times use several cores?** The spec calls it linear, so it's taken to visit each note in turn on one core. That's about half of the time of a `bench` of large dumps.
-- **Should a `lookup` refuse any dump that grows while it runs?** One that's only added to is accepted, as it always was. The price is that a larger dump that's written over it is accepted too, if it matches all that had been found so far. The answer is then the right one for the new dump, up to the old one's size.
+- **Should a `lookup` refuse any dump that grows while it runs?** One that's only added to is accepted, as it always was. The price is that a larger dump that's written over it is accepted too, if it matches all that had been found so far. The answer is then the right one for the new dump, up to the old one's size. So it leaves out the new dump's later notes, and may report a truncated note that neither dump has.
+- **Can a dump be written through a memory mapping while it's looked up?** It's taken not to be. Such a write may leave the file's size and times as they were, and the lookup then mixes two versions with no warning. Reading every dump twice would catch that, and about double the time.
+- **Should `bench` time the index with a cold cache or a warm one?** Each of its rounds follows a walk, so on a dump of gigabytes it's mostly cold. At 4 GiB the speedup is about 200x, and would be about 550x warm.
+- **Should the throughput count what lies after a truncated note?** It counts the whole section, so a dump that's damaged near its start gets a figure that's far too high. The times and the speedup aren't affected.
 
 ## Rules that must always hold
 1. For any dump and note type, the index gives me the same notes in the same order as the walk.

@@ -39,11 +39,12 @@ A section is a run of notes. Each has a 32-bit type, a 32-bit length, both littl
 | 2 | A bad argument, or a dump that can't be read or that changed during a lookup |
 | 3 | Output was lost |
 | 4 | `bench` found that the two lookups disagreed on a dump, and gave no timing for it |
+| 102 | Memory ran out |
 
 ## Time and memory
 `lookup` leaves a section of over 4 MiB in its file. All cores index it in one pass, for just the types that you asked for, at about 4 bytes a note. The first type's notes are printed during that pass, and the others' payloads are then read back, so put the commonest type first. The index isn't saved between runs. If the dump grows meanwhile, or is renamed or otherwise touched, the lookup is done a second time without printing, to see that the answer still stands.
 
-`bench`, `--walk`, a smaller section and a dump that comes through a pipe hold the section in memory, one dump at a time. The index there has every type. It adds about 4 bytes for each note and 80 for each different type, so a section in which every note has its own type can need 11 times its size. `--walk` needs no index.
+`bench`, `--walk`, a smaller section and a dump that comes through a pipe hold the section in memory, one dump at a time. The index there has every type. It adds about 4 bytes for each note and 80 for each different type, so a section in which every note has its own type can need 11 times its size. `--walk` needs no index. Each note that a lookup finds there takes another 16 bytes, or 32 in `bench`, so a dump full of zeros can need nearly 5 times its size.
 
 `slow/load.sh PROGRAM FOLDER` times both commands on samples. On four cores, with the dumps in the page cache:
 
@@ -73,7 +74,7 @@ A section is a run of notes. Each has a 32-bit type, a 32-bit length, both littl
 - They take it from Stet's libraries that the cores' results are added up in order, that the warm-up round isn't counted, and that a lookup that runs out of time has the first rounds. All three are tested.
 
 ## What's only tested
-- **Noticing that a dump has changed.** That goes by its size and its times of modification and of change, and then by reading it again. The tests overwrite dumps and add to them in the middle of a lookup. A change that moves none of the three is missed, as when a program writes through a memory mapping that it was already using.
+- **Noticing that a dump has changed.** That goes by its size and its times of modification and of change, and then by reading it again. The tests overwrite dumps and add to them in the middle of a lookup. A change that moves none of the three is missed, as when a program writes through a memory mapping that it was already using. The answer may then mix two versions of the dump.
 - **That enough rounds agree before a speedup is claimed.** The verdict is compared with an exact sign test on generated rounds. On pure noise, it has to claim a difference less than one time in 25.
 - **That `bench` goes on past a dump on which the lookups disagree, and exits with 4.** The tests give it a faulty index.
 - Reading the arguments, cutting the section out of the dump, the wording of messages, handing the exit code on from `main`, making samples, choosing the types to time, and the figures, including which lookup each time belongs to.
