@@ -27,6 +27,14 @@ test "a summary has the time per lookup, the throughput and the speedup" {
   ]
 }
 
+test "the throughput leaves out all from the truncated note on, and the heading doesn't" {
+  whole = summary_of(steady(107.0), steady(15.0))
+  lines = Summary { ..whole, section_size: 256 << 20, note_count: 40, truncated_at: 5412 }.lines()
+  expect lines[0] == "a.dump: 256.0 MiB, 40 notes, then a truncated one at offset 5412"
+  expect lines[3] == "  walk       107 ns per lookup  47.1 GiB/s  spread 0.0%"
+  expect lines[4] == "  index     15.0 ns per lookup   336 GiB/s  spread 0.0%"
+}
+
 // On a large dump the walk runs out of time, and the index goes on alone with the cache to itself.
 test "the times and the speedup agree even if the index ran for more rounds than the walk" {
   lines = summary_of(List.filled(6, 1e6), List.filled(6, 1500.0) + List.filled(94, 500.0)).lines()
