@@ -6,6 +6,7 @@ import ./bench
 import ./dump { Extent, read_section }
 import ./index { Index }
 import ./lookup
+import ./notes { first_truncated }
 import ./sample
 import ./summary { Summary }
 
@@ -14,6 +15,12 @@ claim before Summary.lines(summary) {
   last bench.time_lookups(_, _, types, _) returned timings
     and types == summary.types
     and identical(timings, summary.timings)
+}
+
+// A throughput counts the bytes before the first truncated note of the section that was timed.
+claim before summary.case_text(_, counted) {
+  last bench.time_lookups(section, _, _, _) returned _
+    and counted == (first_truncated(section, 0) else section.size)
 }
 
 const exit_truncated: u8 = 1
