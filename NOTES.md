@@ -9,7 +9,6 @@
 - **Should a `lookup` refuse any dump that grows while it runs?** One that's only added to is accepted, as it always was. The price is that a larger dump that's written over it is accepted too, if it matches all that had been found so far. The answer is then the right one for the new dump, up to the old one's size. So it leaves out the new dump's later notes, and may report a truncated note that neither dump has.
 - **Can a dump be written through a memory mapping while it's looked up?** It's taken not to be. Such a write may leave the file's size and times as they were, and the lookup then mixes two versions with no warning. Reading every dump twice would catch that, and about double the time.
 - **Should `bench` time the index with a cold cache or a warm one?** Each of its rounds follows a walk, so on a dump of gigabytes it's mostly cold. At 4 GiB the speedup is about 200x, and would be about 550x warm.
-- **Should the throughput count what lies after a truncated note?** It counts the whole section, so a dump that's damaged near its start gets a figure that's far too high. The times and the speedup aren't affected.
 
 ## Rules that must always hold
 1. For any dump and note type, the index gives me the same notes in the same order as the walk.
@@ -18,6 +17,7 @@
 4. No payload that I'm given extends beyond the section.
 5. I'm only shown a timing for inputs on which the walk and the index agreed, and both times are for all the types that are listed. The times and the speedup come from the same rounds.
 6. When the difference between them can't be told from noise, I'm told so, and no speedup is claimed.
+7. A throughput never counts a byte at or after the first truncated note.
 
 ## Other rules
 - Padding may hold any bytes.

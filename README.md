@@ -28,7 +28,7 @@ A section is a run of notes. Each has a 32-bit type, a 32-bit length, both littl
 
 - The types are the dump's commonest, a middling one, its rarest and an absent one, unless you choose with `--type`. A lookup's time is the mean over those types, in the median round. It covers listing the notes, but not reading the file or the payloads.
 - The section is in memory, and the walk, the build and the index are each timed on one core. The walk visits every note in turn, and prefetches the memory ahead of it.
-- The throughput is the section's size divided by that time. The index skips nearly all of the section, so it can be far above the speed of memory.
+- The throughput is the bytes before the first truncated note, or the whole section if there's none, divided by that time. The heading always gives the whole section's size. The index skips nearly all of those bytes, so it can be far above the speed of memory.
 - The two take turns, in up to 100 rounds, and only the rounds that both ran count. On a dump of gigabytes that's as few as six, and in each the index starts with its cache emptied by the walk. A longer `--time` gives it longer to recover, which can double the speedup.
 - The spread is the interquartile range of the rounds. The speedup compares the two round by round, and leaves out the build, which is timed just once and costs one or two walks on a large sample.
 - If the difference is under 5%, the rounds don't agree on it, or the walk is too quick for the clock, it says that `the difference can't be told from noise` and gives no speedup. `--time 2s` times each lookup for longer. If only the index is too quick for the clock, the speedup is given as `at least` some figure.
@@ -65,6 +65,7 @@ A section is a run of notes. Each has a 32-bit type, a 32-bit length, both littl
 - No lookup is timed unless that check has passed, and types on which the two agree aren't refused.
 - After one warm-up round, both lookups are timed on all the types that the summary lists.
 - The summary has as many rounds of one lookup as of the other.
+- Each throughput is worked out from just the bytes before the first truncated note, or from the whole section if there's none. Dividing them by the time is only tested.
 - If the timing library can't tell the two times apart, the summary says so and gives no speedup. Nor is one claimed for a difference of 5% or less, or if the walk is too quick for the clock. If only the index is, the most that's claimed is `at least` some figure.
 
 ### Where the proofs stop

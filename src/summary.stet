@@ -34,22 +34,24 @@ pub fn Summary.lines(self) -> List<Text> {
     ""
   }
 
+  // Both lookups stop at a truncated note.
+  searched_size = @truncated_at else @section_size
   [
     "{name}: {size}, {@note_count.with_noun("note")}{ending}",
     "  types    {@types.map(note_type => "{note_type}").join(", ")}",
     "  build    {time_text(@build_ns).pad_start(8)} once, for the index",
-    "  walk     {case_text(@timings.walk, @section_size)}",
-    "  index    {case_text(@timings.index, @section_size)}",
+    "  walk     {case_text(@timings.walk, searched_size)}",
+    "  index    {case_text(@timings.index, searched_size)}",
     "  speedup  {speedup_text(judge(@timings))}",
   ]
 }
 
-// The throughput counts the whole section for each lookup, though neither one reads all of it.
-fn case_text(case: timing.Case, section_size: Size) -> Text {
+// The throughput counts every byte that a lookup searches, though neither one reads them all.
+fn case_text(case: timing.Case, searched_size: Size) -> Text {
   if case.is_too_short() { return "too quick for the clock to measure" }
 
   time = time_text(case.median())
-  throughput = scaled(F64(section_size) / case.median() * 1e9, 1024.0, rate_units)
+  throughput = scaled(F64(searched_size) / case.median() * 1e9, 1024.0, rate_units)
   spread = (100.0 * case.relative_spread()).to_fixed(1)
   "{time.pad_start(8)} per lookup  {throughput.pad_start(10)}  spread {spread}%"
 }
