@@ -113,6 +113,41 @@ test "bench takes the types and the section's place, and goes on past a bad dump
   })
 }
 
+fn not_timed(heading: Str) -> Text { "{heading}\n  not timed: there is no whole note\n\n" }
+
+test "bench doesn't time a dump whose first note is truncated" with scenarios {
+  with_dumps(() => {
+    write_file("d/bad.dump", header(1, 100) + "abcd")
+    stdout = not_timed("bad.dump: 12 B, 0 notes, then a truncated one at offset 0")
+    expect run_command("bench d --time 10ms") == CommandResult { stdout }
+  })
+}
+
+test "nor one that's empty or ends inside its first header, with or without --type" with scenarios {
+  types = each("", "--type 1 --type 2")
+  with_dumps(() => {
+    write_file("d/a.dump", header(2, 127) + header(1, 3) + "abc\0")
+    write_file("d/b.dump", "abc")
+    write_file("d/c.dump", "")
+    stdout = not_timed("c.dump: 0 B, 0 notes")
+      + not_timed("b.dump: 3 B, 0 notes, then a truncated one at offset 0")
+      + not_timed("a.dump: 20 B, 0 notes, then a truncated one at offset 0")
+    expect run_command("bench d {types} --time 10ms") == CommandResult { stdout }
+  })
+}
+
+test "nor a section with no whole note in a dump that has some" with scenarios {
+  with_dumps(() => {
+    write_file("d/a.dump", note(1, "abc") + note(2, "defgh"))
+    write_file("d/short.dump", note(1, "abc"))
+    expect run_command("bench d --offset 12 --length 12 --time 10ms") == CommandResult {
+      exit_code: 2,
+      stdout: not_timed("a.dump: 12 B, 0 notes, then a truncated one at offset 0"),
+      stderr: "notes: \"d/short.dump\": the section doesn't fit in this 12-byte dump\n",
+    }
+  })
+}
+
 // It loses a section's last eight bytes if they're a note of type 13, or the header of one.
 fn faulty_index(section: [u8]) -> Index {
   Index(if section.le32(section.size - 8) == 13 { section[..section.size - 8] } else { section })
