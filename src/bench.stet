@@ -2,7 +2,7 @@
 import parallel
 import extra/timing
 import ./index { Index }
-import ./notes { walk }
+import ./notes { is_whole, walk }
 
 // Each is the time of one lookup, averaged over the types that were looked up.
 pub type Timings { pub readonly walk: timing.Case, pub readonly index: timing.Case }
@@ -47,6 +47,9 @@ pub fn time_lookups(section: [u8], index: Index, types: [u32], time: Duration) -
   require types.size > 0
   claim succeeds == agree_on(section, index, types)
   claim before timing.run(_, _) { agree_on(section, index, types) }
+
+  // The lookups are only timed if they have a note to visit.
+  claim before timing.run(_, _) { is_whole(section, 0) }
 
   // Both times are for all the types. Only the first round is a warm-up, and `timing.run` doesn't
   // count that one.

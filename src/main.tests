@@ -1,7 +1,7 @@
 // These tests run the real main on a simulated machine.
 import file_details
 import server/scenarios { CommandResult, run_command, start_command, write_file }
-import ./fixtures { header, note }
+import ./fixtures { Kind, Plan, header, note }
 
 // Runs a test's commands on a machine that has one whole dump, and one that's truncated.
 fn with_dumps(scene: fn()) {
@@ -145,6 +145,23 @@ test "nor a section with no whole note in a dump that has some" with scenarios {
       stdout: not_timed("a.dump: 12 B, 0 notes, then a truncated one at offset 0"),
       stderr: "notes: \"d/short.dump\": the section doesn't fit in this 12-byte dump\n",
     }
+  })
+}
+
+test "a section is timed just if it has a whole note" (plan: Plan) with scenarios {
+  types = each("", "--type 5")
+  has_whole_note = Kind.all.any(kind => not plan.expected(kind).notes.is_empty())
+  with_dumps(() => {
+    write_file("d/a", plan.section())
+    result = run_command("bench d {types} --time 10ms")
+    heading = result.stdout.lines()[0]
+    stdout = if has_whole_note {
+      untimed_summary(heading, result.stdout.lines()[1].trim_prefix("  types    "))
+    } else {
+      not_timed(heading)
+    }
+
+    expect result == CommandResult { stdout }
   })
 }
 
