@@ -18,6 +18,7 @@
 5. I'm only shown a timing for inputs on which the walk and the index agreed, and both times are for all the types that are listed. The times and the speedup come from the same rounds.
 6. When the difference between them can't be told from noise, I'm told so, and no speedup is claimed.
 7. A throughput never counts a byte at or after the first truncated note.
+8. A section with no whole note gets no time, throughput or speedup.
 
 ## Other rules
 - Padding may hold any bytes.
@@ -29,6 +30,6 @@
 - A section that's held in memory is read again if the dump changed while it was read. It's refused with 2 if it keeps changing, or with `--offset` or `--length`, if two readings differ.
 - A sample is the same for the same size. Its size is rounded down to a multiple of four, and one under eight bytes is empty.
 - `bench` times every regular file that's directly in the folder, whatever its name. It names each link, folder or device that it skips, and refuses a folder with no files.
-- `bench` times a truncated dump like any other, and that alone doesn't change its exit code.
+- `bench` times a truncated dump like any other if it has a whole note. Neither a truncated note nor the lack of a whole one changes its exit code.
 - `bench` goes on past a dump that it can't read or on which the lookups disagree, and exits with the highest code that it met.
 - `bench` refuses a `--time` under 10ms, which would mostly time the clock.

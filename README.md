@@ -32,6 +32,7 @@ A section is a run of notes. Each has a 32-bit type, a 32-bit length, both littl
 - The two take turns, in up to 100 rounds, and only the rounds that both ran count. On a dump of gigabytes that's as few as six, and in each the index starts with its cache emptied by the walk. A longer `--time` gives it longer to recover, which can double the speedup.
 - The spread is the interquartile range of the rounds. The speedup compares the two round by round, and leaves out the build, which is timed just once and costs one or two walks on a large sample.
 - If the difference is under 5%, the rounds don't agree on it, or the walk is too quick for the clock, it says that `the difference can't be told from noise` and gives no speedup. `--time 2s` times each lookup for longer. If only the index is too quick for the clock, the speedup is given as `at least` some figure.
+- A section with no whole note, even an empty one, gets its heading and then just `not timed: there is no whole note`. The two lookups are still compared there.
 
 | Exit code | Meaning |
 |-|-|
@@ -63,6 +64,7 @@ A section is a run of notes. Each has a 32-bit type, a 32-bit length, both littl
 
 **`bench`** checks on every run that the two agree, for each type that it times. It's proved that:
 - No lookup is timed unless that check has passed, and types on which the two agree aren't refused.
+- If they agree, they're timed just if the section has a whole note. Otherwise the summary says so below its heading, and has no time, throughput or speedup.
 - After one warm-up round, both lookups are timed on all the types that the summary lists.
 - The summary has as many rounds of one lookup as of the other.
 - Each throughput is worked out from just the bytes before the first truncated note, or from the whole section if there's none. Dividing them by the time is only tested.

@@ -2,7 +2,7 @@
 import parallel
 import extra/timing
 import ./index { Index }
-import ./notes { is_whole, walk }
+import ./notes { header_at, is_whole, walk }
 
 // Each is the time of one lookup, averaged over the types that were looked up.
 pub type Timings { pub readonly walk: timing.Case, pub readonly index: timing.Case }
@@ -42,14 +42,16 @@ pub fn typical_types(index: Index) -> List<u32> {
   types + [absent]
 }
 
-// Fails, and times nothing, if the two lookups differ on any of the types.
-pub fn time_lookups(section: [u8], index: Index, types: [u32], time: Duration) -> Timings {
+// Fails, and times nothing, if the two lookups differ on any of the types. If they agree, but the
+// section has no whole note, it returns none.
+pub fn time_lookups(section: [u8], index: Index, types: [u32], time: Duration) -> Timings? {
   require types.size > 0
   claim succeeds == agree_on(section, index, types)
   claim before timing.run(_, _) { agree_on(section, index, types) }
 
   // The lookups are only timed if they have a note to visit.
   claim before timing.run(_, _) { is_whole(section, 0) }
+  claim if succeeds { (result is not none) == is_whole(section, 0) }
 
   // Both times are for all the types. Only the first round is a warm-up, and `timing.run` doesn't
   // count that one.
@@ -65,6 +67,7 @@ pub fn time_lookups(section: [u8], index: Index, types: [u32], time: Duration) -
   // Nothing is being timed yet, so these walks may share the machine.
   differing = parallel.find_where(types, wanted => index.lookup(wanted) != walk(section, wanted))
   if differing is some(at) { fail Disagreement { note_type: types[at] } }
+  if header_at(section, 0) is none { return none }
 
   all_types = timing.inputs(types)
   first_type = timing.inputs(types[..1])

@@ -11,7 +11,7 @@ test "the typical types are the commonest, a middling one, the rarest and an abs
 test "lookups that agree are timed, even in a truncated section" {
   section = note(1, "a") + header(2, 9)
   timings = time_lookups(section, Index(section), [1, 2], 1ms)
-  expect timings.walk.name == "walk" and timings.index.name == "index"
+  expect timings?.walk.name == "walk" and timings?.index.name == "index"
 }
 
 // An index of some other section stands in for one that's wrong.

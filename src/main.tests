@@ -94,7 +94,7 @@ test "bench goes from the smallest dump to the largest, and skips folders" with 
     write_file("dumps/a", note(1, "") + note(1, "") + note(2, "") + header(3, 1))
     write_file("dumps/b", "")
     write_file("dumps/old/c", note(1, ""))
-    stdout = untimed_summary("b: 0 B, 0 notes", "0")
+    stdout = not_timed("b: 0 B, 0 notes")
       + untimed_summary("a: 32 B, 3 notes, then a truncated one at offset 24", "1, 2, 0")
     expect run_command("bench dumps")
       == CommandResult { stdout, stderr: "notes: skipped old: not a regular file\n" }
@@ -187,6 +187,17 @@ test "bench gives no timing for a dump on which the lookups disagree, goes on, a
       stdout: untimed_summary("a: 8 B, 1 note", "1, 13")
         + untimed_summary("c: 24 B, 3 notes", "1, 13"),
       stderr: "notes: b: not timed: the walk and the index disagree on type {named_type}\n",
+    }
+  })
+}
+
+test "the lookups are compared even in a section with no whole note" with scenarios {
+  (types, named_type) = each(("", 0), ("--type 1", 1))
+  with_faulty_index(() => {
+    write_file("dumps/a", header(13, 1))
+    expect run_command("bench dumps {types}") == CommandResult {
+      exit_code: 4,
+      stderr: "notes: a: not timed: the walk and the index disagree on type {named_type}\n",
     }
   })
 }

@@ -11,17 +11,22 @@ pub data Summary {
   truncated_at: Size?,
   types: List<u32>,
   build_ns: F64,
-  timings: Timings,
+  timings: Timings?,  // There are none if the section has no whole note.
 }
 
 pub fn Summary.lines(self) -> List<Text> {
+  // Without timings, no figure follows the heading.
+  claim if @timings is none {
+    result.size == 2 and result[1] == "  not timed: there is no whole note"
+  }
+
   // The line for the speedup says when the difference can't be told from noise, and has no figure.
-  claim result.size == 6
-  claim if judge(@timings) is :noise {
+  claim if @timings is not none { result.size == 6 }
+  claim if @timings is some(timings) and judge(timings) is :noise {
     result[5] == "  speedup  the difference can't be told from noise"
   }
 
-  claim if judge(@timings) is :too_quick {
+  claim if @timings is some(timings) and judge(timings) is :too_quick {
     result[5]
       == "  speedup  the difference can't be told from noise, as a lookup is too quick to measure"
   }
@@ -34,15 +39,18 @@ pub fn Summary.lines(self) -> List<Text> {
     ""
   }
 
+  heading = "{name}: {size}, {@note_count.with_noun("note")}{ending}"
+  timings = @timings else return [heading, "  not timed: there is no whole note"]
+
   // Both lookups stop at a truncated note.
   searched_size = @truncated_at else @section_size
   [
-    "{name}: {size}, {@note_count.with_noun("note")}{ending}",
+    heading,
     "  types    {@types.map(note_type => "{note_type}").join(", ")}",
     "  build    {time_text(@build_ns).pad_start(8)} once, for the index",
-    "  walk     {case_text(@timings.walk, searched_size)}",
-    "  index    {case_text(@timings.index, searched_size)}",
-    "  speedup  {speedup_text(judge(@timings))}",
+    "  walk     {case_text(timings.walk, searched_size)}",
+    "  index    {case_text(timings.index, searched_size)}",
+    "  speedup  {speedup_text(judge(timings))}",
   ]
 }
 
