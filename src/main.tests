@@ -1,5 +1,8 @@
 // These tests run the real main on a simulated machine.
 import file_details
+import io
+import sim
+import tasks
 import server/scenarios { CommandResult, run_command, start_command, write_file }
 import ./fixtures { Kind, Plan, header, note }
 
@@ -73,6 +76,91 @@ test "lookup refuses a missing dump, and a bad or missing type" with scenarios {
     expect run_command("lookup whole 4294967296").exit_code == 2
     expect run_command("lookup whole").exit_code == 2
   })
+}
+
+test "a dump that ends in a header or lacks its last padding isn't said to have grown"
+    with scenarios {
+  with_dumps(() => {
+    write_file("cut_header", concat([note(1, "abc"), "\u{1}\0\0\0\0"]))
+    expect run_command("lookup cut_header 1") == CommandResult {
+      exit_code: 1,
+      stdout: "type=1 offset=0 length=3 payload=616263\n",
+      stderr: "notes: the note at offset 12 runs past the end of the section\n",
+    }
+
+    write_file("unpadded", concat([note(1, "abc"), header(2, 5), "defgh"]))
+    expect run_command("lookup unpadded 2 1 --walk") == CommandResult {
+      stdout: "type=2 offset=12 length=5 payload=6465666768\n"
+        + "type=1 offset=0 length=3 payload=616263\n",
+    }
+  })
+}
+
+// What another program does to a dump. Each leaves a larger one under its name.
+type Growth = append | overwrite | rename_and_replace
+
+fn Growth.make(self, earlier: [u8], later: [u8]) {
+  scenarios.main_host().run_function(() => {
+    {
+      if self is :rename_and_replace { io.rename("dump", "renamed") }
+      from = if self is :append { earlier.size } else { 0 }
+      io.open_to_write("dump").write_at(from, later[from..])
+    } catch e {
+      panic("{e}")
+    }
+  })
+}
+
+// Makes a dump grow before each of a lookup's file operations in turn. The dump has a note of
+// `filler` bytes, and may end in one that's still being written.
+fn expect_told_of_growth(filler: Size, is_cut: Bool, options: Str, growth: Growth) {
+  later = concat([note(9, ""), note(9, List.filled(filler, u8(1))), note(1, "a"), note(1, "more")])
+  earlier = later[..later.size - if is_cut { 2 } else { 12 }]
+  command = "lookup dump 1 {options.replace("SIZE", "{earlier.size}")}"
+
+  write_file("dump", later)
+  for_later = run_command(command)
+  write_file("dump", earlier)
+  for_earlier = run_command(command)
+  expect not for_later.stderr.contains("grew") and not for_earlier.stderr.contains("grew")
+
+  notice = if growth is :rename_and_replace or options.contains("--length") {
+    ""
+  } else {
+    "notes: the dump grew during the lookup, and only its first {earlier.size} bytes were read\n"
+  }
+
+  var operation = 1
+  loop {
+    write_file("dump", earlier)
+    (result, change) = sim.pause_at_file_operation(
+      operation,
+      1m,
+      () => run_command(command),
+      _ => {
+        _ = tasks.sleep(1s)  // The change gets a later time.
+        growth.make(earlier, later)
+      },
+    )
+
+    if change is none { break }
+    expect result == for_later
+      or result == CommandResult { ..for_earlier, stderr: notice + for_earlier.stderr }
+    operation += 1
+  }
+}
+
+test "whenever a dump grows, a lookup reads all of it or says that it didn't" with scenarios {
+  options = "{each("", "--walk")} {each("", "--offset 8", "--length SIZE")}"
+  (is_cut, growth) = (each(false, true), each(Growth.all))
+  scenarios.run(main, autostart: false, () => expect_told_of_growth(0, is_cut, options, growth))
+}
+
+test "so it does in a dump that's left in its file, or read on all cores" with scenarios {
+  set_time_limit(120s)
+  options = each("", "--walk", "--offset 8", "--length SIZE")
+  growth = each(Growth.all)
+  scenarios.run(main, autostart: false, () => expect_told_of_growth(4 << 20, true, options, growth))
 }
 
 // The simulated clock stands still, so every lookup here is too quick to measure.
