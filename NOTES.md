@@ -19,6 +19,7 @@
 6. When the difference between them can't be told from noise, I'm told so, and no speedup is claimed.
 7. A throughput never counts a byte at or after the first truncated note.
 8. A section with no whole note gets no time, throughput or speedup.
+9. If a lookup left out the end of a section that grew while it ran, I'm told so.
 
 ## Other rules
 - Padding may hold any bytes.
@@ -27,6 +28,7 @@
 - A dump may come through a pipe, but then all of it is the section.
 - An indexed `lookup` reads a section of over 4 MiB while it prints. If a read fails, or the dump is written to or shrinks meanwhile, it exits with 2, and what it has printed can't be relied on.
 - A dump that's only added to during such a `lookup` is read up to the size that it had at first. To tell that from one that was overwritten by a larger one, the lookup is done again without printing, and exits with 2 unless it finds the same. The same check is made of a dump that was touched but has its old size and time of modification, as after a rename or `cp -p`.
+- A `lookup` without `--length` that can't get the dump's size at its end, to see whether it grew, exits with 2.
 - A section that's held in memory is read again if the dump changed while it was read. It's refused with 2 if it keeps changing, or with `--offset` or `--length`, if two readings differ.
 - A sample is the same for the same size. Its size is rounded down to a multiple of four, and one under eight bytes is empty.
 - `bench` times every regular file that's directly in the folder, whatever its name. It names each link, folder or device that it skips, and refuses a folder with no files.

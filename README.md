@@ -15,6 +15,12 @@ A section is a run of notes. Each has a 32-bit type, a 32-bit length, both littl
 ## Commands
 **`notes lookup DUMP TYPES...`** prints the notes of each type in the section's order, with their payloads in hex, as in `type=1 offset=0 length=3 payload=616263`. It stops at the first note that runs past the end of the section, and gives that note's offset on standard error. With `--walk`, it walks the section for each type and builds no index.
 
+If there's no `--length`, and the dump has grown past what was read by the time that the lookup ends, it says so on standard error, before any line about a truncated note:
+
+    notes: the dump grew during the lookup, and only its first 19248000 bytes were read
+
+The count is from the start of the dump, whatever `--offset` says, and the exit code is still 0 or 1. Later notes are missing, and a truncated note may just be one that crosses the old end, so look it up again. A pipe never gets this line, nor does a dump that was only renamed.
+
 **`notes sample SIZE`** writes a made-up dump to standard output. `64M` is 64 MiB.
 
 **`notes bench FOLDER`** times both lookups on each dump, from the smallest to the largest:
@@ -59,6 +65,7 @@ A section is a run of notes. Each has a 32-bit type, a 32-bit length, both littl
 - It has printed exactly the notes of each type that come before the first truncated note, in order, each with its own payload. So the index prints what the walk does.
 - It exits with 1 just if there's a truncated note, and the offset that it reports is that note's.
 - No payload extends beyond the section, or overlaps another. A section that's left in its file is never read beyond its ends.
+- After printing, it has checked whether the dump grew. It says so just if that check found it had, and before it reports a truncated note. The check itself, and its count of bytes, are only tested.
 
 **In memory,** walking a section and building its index always finish and never crash, unless memory runs out. The index that `bench` times returns what the walk does.
 
@@ -78,6 +85,7 @@ A section is a run of notes. Each has a 32-bit type, a 32-bit length, both littl
 
 ## What's only tested
 - **Noticing that a dump has changed.** That goes by its size and its times of modification and of change, and then by reading it again. The tests overwrite dumps and add to them in the middle of a lookup. A change that moves none of the three is missed, as when a program writes through a memory mapping that it was already using. The answer may then mix two versions of the dump.
+- **Noticing that a dump has grown.** The tests add to a dump, overwrite it with a larger one, and rename and replace it, before each file operation of a lookup and while its output is held up.
 - **That enough rounds agree before a speedup is claimed.** The verdict is compared with an exact sign test on generated rounds. On pure noise, it has to claim a difference less than one time in 25.
 - **That `bench` goes on past a dump on which the lookups disagree, and exits with 4.** The tests give it a faulty index.
 - Reading the arguments, cutting the section out of the dump, the wording of messages, handing the exit code on from `main`, making samples, choosing the types to time, and the figures, including which lookup each time belongs to.

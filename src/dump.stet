@@ -131,13 +131,39 @@ pub fn affordable_handles() -> Int {
   if limit >= 256 { 16 } else { 1 }
 }
 
-pub type Section = in_memory(List<u8>) | in_file(SectionFile)
+// Either kind keeps its dump open, since the dump's name may come to mean another file.
+pub type Section = in_memory(bytes: List<u8>, dump: io.File) | in_file(SectionFile)
 
 pub spec fn Section.holds(self, bytes: [u8]) -> Bool {
   match self {
-    :in_memory(section) => section == bytes
+    :in_memory(section, _) => section == bytes
     :in_file(section) => section.holds(bytes)
   }
+}
+
+// If the section was to run to the dump's end, and the dump is now larger than what was read, this
+// is how much of the dump that was.
+pub fn Section.outgrown_size(self, extent: Extent) -> Size? {
+  if extent.length is not none { return none }
+
+  (now, size) = match self {
+    :in_memory(bytes, file) => (metadata_of(file), bytes.size)
+    :in_file(section) => (metadata_of(section.handles[0]), section.size)
+  } catch e {
+    fail Unreadable.io(e)
+  }
+
+  end = extent.offset + size
+  if now.kind is :file and now.size > end { end } else { none }
+}
+
+// Reads the section into memory, however large it is.
+pub fn load_section(path: Path, extent: Extent) -> Section {
+  load_extent(io.open(path), extent) catch io.Error(e) { fail Unreadable.io(e) }
+}
+
+fn load_extent(take file: io.File, extent: Extent) -> Section {
+  :in_memory(read_extent(file, extent, usual_piece_size), file)
 }
 
 // Leaves the section in its file, unless it's small or comes through a pipe.
@@ -154,9 +180,7 @@ fn open_extent(path: Path, extent: Extent, handle_count: Int, small_size: Size) 
   file = io.open(path)
   stat = metadata_of(file)
   size = if stat.kind is :file { section_size(file, stat, extent) } else { 0 }
-  if size <= small_size {
-    return :in_memory(read_extent(file, extent, usual_piece_size))
-  }
+  if size <= small_size { return load_extent(file, extent) }
 
   var handles: List<io.File> = [file]
   for _ in 1..handle_count {

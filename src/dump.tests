@@ -31,7 +31,7 @@ fn open_in_file(extent: Extent) -> SectionFile {
 test "only a small section is read whole" with Fs, Disk, FileInfo, FileControl = FakeDisk.new() {
   Fs.files["dump"] = copy "abcdef".bytes
   expect open_section("dump", Extent { offset: 4, length: none }, 3, small_size: 2)
-    is :in_memory(['e', 'f'])
+    is :in_memory(['e', 'f'], _)
   expect open_in_file(Extent { offset: 3, length: none }).size == 3
   expect open_section("dump", Extent { offset: 1, length: 6 }, 3, small_size: 2) fails :too_short(
     _,
@@ -60,6 +60,17 @@ test "a dump that shrinks while it's open has changed, and one that grows may no
   var window = Window(0)
   expect window.load(section, 0, 6) fails :io(io.Error { reason: :changed, .. })
   expect section.may_have_changed() fails :io(io.Error { reason: :changed, .. })
+}
+
+test "a dump whose size can't be had isn't taken not to have grown"
+    with Fs, Disk, FileInfo, FileControl = FakeDisk.new() {
+  Fs.files["dump"] = copy "abcdef".bytes
+  extent = Extent { offset: 1, length: none }
+  section = open_section("dump", extent, 3, small_size: each(2, 9))
+  expect section.outgrown_size(extent) is none
+
+  FileInfo.stat_of.answer_next(:failed(:busy))
+  expect section.outgrown_size(extent) fails :io(_)
 }
 
 // A program that prints a part of the dump, which it reads two bytes at a time.

@@ -8,7 +8,7 @@ import ./output { Output }
 
 // Only a section that's in memory can be walked.
 pub fn print_notes(section: Section, types: [u32], walks: Bool) -> Answer {
-  require types.size > 0, not walks or section is :in_memory(_)
+  require types.size > 0, not walks or section is :in_memory(_, _)
 
   // However it's looked up, it writes just the walk's notes, and returns the walk's truncated note.
   claim every bytes: List<u8> {
@@ -22,7 +22,7 @@ pub fn print_notes(section: Section, types: [u32], walks: Bool) -> Answer {
 
   output = Output.stdout()
   match section {
-    :in_memory(bytes) => print_from_memory(bytes, types, walks, output)
+    :in_memory(bytes, _) => print_from_memory(bytes, types, walks, output)
     :in_file(file) => file_lookup.print_notes(file, types, output)
   }
 }

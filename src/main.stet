@@ -3,7 +3,7 @@ import cli
 import io
 import ./arguments { ByteCount, NoteType }
 import ./bench
-import ./dump { Extent, read_section }
+import ./dump { Extent, Section, read_section }
 import ./index { Index }
 import ./lookup
 import ./notes { first_truncated }
@@ -73,7 +73,14 @@ fn lookup_dump(path: Path, types: NoteTypes, options: Lookup) -> u8 {
   claim if succeeds and result == 1 { report_truncated called }
   claim if succeeds {
     every lookup.print_notes(_, _, _) returned answer {
-      result == if answer.truncated_at is none { 0 } else { 1 }
+      result
+        == if Section.outgrown_size failed _ {
+          2
+        } else if answer.truncated_at is none {
+          0
+        } else {
+          1
+        }
     }
   }
 
@@ -81,22 +88,38 @@ fn lookup_dump(path: Path, types: NoteTypes, options: Lookup) -> u8 {
     any lookup.print_notes returned answer { answer.truncated_at == offset }
   }
 
+  // Nor does it exit with 0 or 1 without asking, after all is printed, whether the dump has grown.
+  // It says so just if it has, and before any line about a truncated note.
+  claim if succeeds and result <= 1 { Section.outgrown_size returned _ }
+  claim before Section.outgrown_size(_, _) { lookup.print_notes returned _ }
+  claim after Section.outgrown_size(_, _) returned some(size) { report_growth(size) called }
+  claim before report_growth(size) {
+    last Section.outgrown_size returned some(outgrown)
+      and outgrown == size
+      and not report_truncated called
+  }
+
   extent = Extent { offset: options.offset.bytes, length: options.length?.bytes }
   numbers = types.map(wanted => wanted.number)
-  answer = lookup.print_notes(
-    open_dump(path, extent, options.walk),
-    numbers,
-    options.walk,
-  ) catch dump.Unreadable(e) {
+  answer = {
+    section = open_dump(path, extent, options.walk)
+    printed = lookup.print_notes(section, numbers, options.walk)
+    if section.outgrown_size(extent) is some(size) { report_growth(size) }
+    printed
+  } catch dump.Unreadable(e) {
     return io.report(exit_bad_input, "notes: {e}")
   }
 
   report_truncated(answer.truncated_at else return 0)
 }
 
-fn open_dump(path: Path, extent: Extent, walks: Bool) -> dump.Section {
-  if walks { return :in_memory(read_section(path, extent)) }
+fn open_dump(path: Path, extent: Extent, walks: Bool) -> Section {
+  if walks { return dump.load_section(path, extent) }
   dump.open_section(path, extent, dump.affordable_handles())
+}
+
+fn report_growth(size: Size) {
+  Log.line("notes: the dump grew during the lookup, and only its first {size} bytes were read")
 }
 
 fn report_truncated(offset: Size) -> u8 {
