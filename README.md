@@ -84,7 +84,7 @@ The count is from the start of the dump, whatever `--offset` says, and the exit 
 - They take it from Stet's libraries that the cores' results are added up in order, that the warm-up round isn't counted, and that a lookup that runs out of time has the first rounds. All three are tested.
 
 ## What's only tested
-- **Noticing that a dump has changed.** That goes by its size and its times of modification and of change, and then by reading it again. The tests overwrite dumps and add to them in the middle of a lookup. A change that moves none of the three is missed, as when a program writes through a memory mapping that it was already using. The answer may then mix two versions of the dump.
+- **Noticing that a dump has changed.** That goes by its size and its times of modification and of change, and then by reading it again. The tests overwrite dumps and add to them in the middle of a lookup, and check that one is refused if it keeps changing while it's read whole into memory. A change that moves none of the three is missed, as when a program writes through a memory mapping that it was already using. The answer may then mix two versions of the dump.
 - **Noticing that a dump has grown.** The tests add to a dump, overwrite it with a larger one, and rename and replace it, before each file operation of a lookup and while its output is held up.
 - **That enough rounds agree before a speedup is claimed.** The verdict is compared with an exact sign test on generated rounds. On pure noise, it has to claim a difference less than one time in 25.
 - **That `bench` goes on past a dump on which the lookups disagree, and exits with 4.** The tests give it a faulty index.

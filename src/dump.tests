@@ -1,6 +1,6 @@
 import file_details
 import sim
-import system { FakeDisk }
+import system { FakeDisk, OpenFile }
 import tasks
 import server/scenarios { CommandResult, run_command, write_file }
 
@@ -131,16 +131,15 @@ test "a whole dump that changes while it's read into memory is read again" with 
 }
 
 // Writes over the dump in place, and then puts its time of modification back, as `cp -p` does.
+fn write_keeping_time(dump: io.File, contents: Str) {
+  modified = dump.stat().modified
+  dump.write_at(0, contents)
+  file_details.set_metadata(dump, modified: modified)
+}
+
 fn overwrite_keeping_time(contents: Str) {
   scenarios.main_host().run_function(() => {
-    {
-      file = io.open_to_write("dump")
-      modified = file.stat().modified
-      file.write_at(0, contents)
-      file_details.set_metadata(file, modified: modified)
-    } catch e {
-      panic("{e}")
-    }
+    write_keeping_time(io.open_to_write("dump"), contents) catch e { panic("{e}") }
   })
 }
 
@@ -165,6 +164,58 @@ test "nor are two versions mixed if they have the same size and time" with scena
     is_refused = not is_whole and first != second and result == CommandResult { exit_code: 2 }
     expect is_refused or [first, second].any(stdout => result == CommandResult { stdout })
   })
+}
+
+// A disk that reads two bytes at a time. Before each read, another program writes a counter to both
+// ends of the dump and puts its time of modification back, until the counter reaches `last`.
+type BusyDisk { dump: io.File, last: Int }
+
+fn counted_dump(counter: Int) -> Text { "{counter.zero_pad(4)}..{counter.zero_pad(4)}" }
+
+fn BusyDisk.count_up(self) {
+  counter = @dump.read_exact(0, 4)?.to_int() else panic("the dump starts with the counter")
+  Sim.delay(1000)  // The change gets a later time.
+  if counter < @last { write_keeping_time(@dump, counted_dump(counter + 1)) }
+}
+
+BusyDisk is Disk {
+  forward open, open_like, open_to_change, open_above, save_target, draft, draft_in_turn
+  forward draft_like, create_to_replace, publish, copy_range, write_at, sync, sync_yielding
+  forward resize, reserve, truncate_and_reopen, size, stat_file, lock, is_locked, sync_parent
+  forward unlink, keep_open, free_space, close, real_path
+
+  fn read_at(self, file: OpenFile, at: Int, edit into: [u8]) -> Disk.read_at {
+    @count_up() catch e { panic("{e}") }
+    Disk.read_at(file, at, edit into[..min(2, into.size)])
+  }
+
+  fn read_at_yielding(self, file: OpenFile, at: Int, edit into: [u8]) -> Disk.read_at_yielding {
+    @count_up() catch e { panic("{e}") }
+    Disk.read_at_yielding(file, at, edit into[..min(2, into.size)])
+  }
+}
+
+fn read_while_counting(last: Int, piece_size: Size) -> List<u8> {
+  io.save("dump", counted_dump(0))
+  with Disk = (BusyDisk { dump: io.open_to_write("dump"), last }) {
+    read_extent(io.open("dump"), Extent { offset: 0, length: none }, piece_size)
+  }
+}
+
+test "a whole dump that keeps changing is refused"
+    with Fs, Disk, FileInfo, FileControl = FakeDisk.new() {
+  expect read_while_counting(9999, each(4, 100)) fails io.Error { reason: :changed, .. }
+}
+
+test "however long it goes on changing, two versions aren't mixed"
+    with Fs, Disk, FileInfo, FileControl = FakeDisk.new() {
+  last = each(0..60)
+  bytes = read_while_counting(last, each(4, 100)) catch io.Error { reason: :changed, .. } {
+    expect last > 5  // One that only changed during the first reading is read again.
+    return
+  }
+
+  expect bytes == counted_dump(last).bytes
 }
 
 // A program that opens the dump three times, and prints a byte that it reads through each handle.

@@ -59,3 +59,43 @@ done
 # A pipe has no size to outgrow.
 cat first | "$PROGRAM" lookup /dev/stdin 1 > out 2> err
 expect_ending 0 401000 ''
+
+# A dump of 128 MiB, whose first and last payloads are a counter.
+{
+  printf '\1\0\0\0\10\0\0\0%08d\2\0\0\0\330\377\377\7' 0
+  head -c 134217688 /dev/zero
+  printf '\1\0\0\0\10\0\0\0%08d' 0
+} > counted
+touch -t 200101010000 counted
+
+# It pauses with the time of modification put back, so that only the time of change gives it away.
+keep_counting() {
+  for counter in $(seq 10000); do
+    [ -e counting ] || break
+    for place in 1 16777215; do
+      printf %08d "$counter" | dd of=counted bs=8 seek=$place conv=notrunc status=none
+    done
+    touch -t 200101010000 counted
+    sleep 0.01
+  done
+}
+
+touch counting
+trap 'rm counting; wait' EXIT
+keep_counting &
+
+# A lookup is refused, unless the writer stalls for a whole reading. It then has to print a version
+# that the dump really had, in which the first counter may be one ahead of the last.
+for _ in 1 2 3 4 5; do
+  code=0
+  "$PROGRAM" lookup counted 1 --walk > out 2> err || code=$?
+  if [ "$code" = 0 ]; then
+    set -- $(sed 's/.*payload=//; s/3\(.\)/\1/g' out)
+    ahead=$(expr "$1" - "$2" || true)
+    [ "$ahead" = 0 ] || [ "$ahead" = 1 ] || { echo "the counters $1 and $2 were mixed"; exit 1; }
+  else
+    [ "$code" = 2 ]
+    [ ! -s out ]
+    grep -q 'changed' err
+  fi
+done
