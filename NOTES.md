@@ -1,14 +1,7 @@
 # Notes
 
 ## Open questions about the spec
-- **Where is the notes section in a dump?** The spec doesn't give the team's format, and this program doesn't guess at one. The whole file is taken as the section, unless `--offset` and `--length` say where it is.
-- **How wide are a note's type and length, and in what byte order?** Each is taken to be 32 bits, little-endian, with the type first. The length counts the payload without its padding.
-- **Is a section that ends inside a header truncated?** It's taken to be, at that header's offset.
-- **Is a last note that lacks only its padding truncated?** It's taken to be whole, since its declared length doesn't run past the end.
-- **May the walk that `bench` times use several cores?** The spec calls it linear, so it's taken to visit each note in turn on one core. That's about half of the time of a `bench` of large dumps.
-- **Should a `lookup` refuse any dump that grows while it runs?** One that's only added to is accepted, as it always was. The price is that a larger dump that's written over it is accepted too, if it matches all that had been found so far. The answer is then the right one for the new dump, up to the old one's size. So it leaves out the new dump's later notes, and may report a truncated note that neither dump has.
-- **Can a dump be written through a memory mapping while it's looked up?** It's taken not to be. Such a write may leave the file's size and times as they were, and the lookup then mixes two versions with no warning. Reading every dump twice would catch that, and about double the time.
-- **Should `bench` time the index with a cold cache or a warm one?** Each of its rounds follows a walk, so on a dump of gigabytes it's mostly cold. At 4 GiB the speedup is about 200x, and would be about 550x warm.
+None.
 
 ## Rules that must always hold
 1. For any dump and note type, the index gives me the same notes in the same order as the walk.
@@ -22,16 +15,24 @@
 9. If a lookup left out the end of a section that grew while it ran, I'm told so.
 
 ## Other rules
+- The whole file is the section, unless `--offset` and `--length` say where it is. The program doesn't guess at the team's format for the rest of a dump.
+- A note's type and length are 32 bits each, little-endian, with the type first. The length counts the payload without its padding.
+- A section that ends inside a header is truncated, at that header's offset.
+- A last note that lacks only its padding is whole.
 - Padding may hold any bytes.
 - Type 0 and an empty payload are ordinary, so a run of zeros is a run of notes and doesn't end the section.
 - A section that `--offset` and `--length` put partly outside the dump is refused, and isn't shortened to fit.
 - A dump may come through a pipe, but then all of it is the section.
 - An indexed `lookup` reads a section of over 4 MiB while it prints. If a read fails, or the dump is written to or shrinks meanwhile, it exits with 2, and what it has printed can't be relied on.
 - A dump that's only added to during such a `lookup` is read up to the size that it had at first. To tell that from one that was overwritten by a larger one, the lookup is done again without printing, and exits with 2 unless it finds the same. The same check is made of a dump that was touched but has its old size and time of modification, as after a rename or `cp -p`.
+- So a larger dump that's written over it is accepted too, if it matches all that had been found so far. The answer is then the right one for the new dump, up to the old one's size. It leaves out the later notes, and may report a truncated note that neither dump has, after the line that says that the dump grew.
 - A `lookup` without `--length` that can't get the dump's size at its end, to see whether it grew, exits with 2.
 - A section that's held in memory is read again if the dump changed while it was read. It's refused with 2 if it keeps changing, or with `--offset` or `--length`, if two readings differ.
+- A dump is taken not to be written through a memory mapping while it's looked up. Such a write can be missed, as can one that's already under way. A dump that shows no sign of a change is read only once.
 - A sample is the same for the same size. Its size is rounded down to a multiple of four, and one under eight bytes is empty.
 - `bench` times every regular file that's directly in the folder, whatever its name. It names each link, folder or device that it skips, and refuses a folder with no files.
+- The walk that `bench` times visits each note in turn, on one core.
+- Each round of the index follows a walk, so on a dump of gigabytes `bench` times it with a cache that's mostly cold.
 - `bench` times a truncated dump like any other if it has a whole note. Neither a truncated note nor the lack of a whole one changes its exit code.
 - `bench` goes on past a dump that it can't read or on which the lookups disagree, and exits with the highest code that it met.
 - `bench` refuses a `--time` under 10ms, which would mostly time the clock.

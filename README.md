@@ -10,7 +10,7 @@ Looks up notes by type in the notes section of a crash dump, from an index that 
     tmp/notes bench tmp/dumps
 
 ## The format
-A section is a run of notes. Each has a 32-bit type, a 32-bit length, both little-endian, and a payload that's padded to four bytes. The whole dump is taken as the section, unless `--offset` and `--length` say where it is. Every offset that's printed counts from the start of the section. NOTES.md lists what was assumed here.
+A section is a run of notes. Each has a 32-bit type, a 32-bit length, both little-endian, and a payload that's padded to four bytes. The whole dump is taken as the section, unless `--offset` and `--length` say where it is. Every offset that's printed counts from the start of the section. NOTES.md has the finer points.
 
 ## Commands
 **`notes lookup DUMP TYPES...`** prints the notes of each type in the section's order, with their payloads in hex, as in `type=1 offset=0 length=3 payload=616263`. It stops at the first note that runs past the end of the section, and gives that note's offset on standard error. With `--walk`, it walks the section for each type and builds no index.
@@ -84,7 +84,7 @@ The count is from the start of the dump, whatever `--offset` says, and the exit 
 - They take it from Stet's libraries that the cores' results are added up in order, that the warm-up round isn't counted, and that a lookup that runs out of time has the first rounds. All three are tested.
 
 ## What's only tested
-- **Noticing that a dump has changed.** That goes by its size and its times of modification and of change, and then by reading it again. The tests overwrite dumps and add to them in the middle of a lookup, and check that one is refused if it keeps changing while it's read whole into memory. A change that moves none of the three is missed, as when a program writes through a memory mapping that it was already using. The answer may then mix two versions of the dump.
+- **Noticing that a dump has changed.** That goes by its size and its times of modification and of change, and then by reading it again. The tests overwrite dumps and add to them in the middle of a lookup, and check that one is refused if it keeps changing while it's read whole into memory. A change that moves none of the three is missed, as when a program writes through a memory mapping that it was already using. A write that's already under way when the reading starts can be missed too, since it may have moved the times before then. In either case the answer may mix two versions of the dump, with exit code 0 or 1 and no warning.
 - **Noticing that a dump has grown.** The tests add to a dump, overwrite it with a larger one, and rename and replace it, before each file operation of a lookup and while its output is held up.
 - **That enough rounds agree before a speedup is claimed.** The verdict is compared with an exact sign test on generated rounds. On pure noise, it has to claim a difference less than one time in 25.
 - **That `bench` goes on past a dump on which the lookups disagree, and exits with 4.** The tests give it a faulty index.
