@@ -25,10 +25,10 @@ None.
 - A dump may come through a pipe, but then all of it is the section.
 - An indexed `lookup` reads a section of over 4 MiB while it prints. If a read fails, or the dump is written to or shrinks meanwhile, it exits with 2, and what it has printed can't be relied on.
 - A dump that's only added to during such a `lookup` is read up to the size that it had at first. To tell that from one that was overwritten by a larger one, the lookup is done again without printing, and exits with 2 unless it finds the same. The same check is made of a dump that was touched but has its old size and time of modification, as after a rename or `cp -p`.
-- So a larger dump that's written over it is accepted too, if it matches all that had been found so far. The answer is then the right one for the new dump, up to the old one's size. It leaves out the later notes, and may report a truncated note that neither dump has, after the line that says that the dump grew.
+- So a larger dump that's written over it is accepted too, if it matches all that had been found so far. The answer is then the right one for the new dump, up to the old one's size. It leaves out the later notes, and may report a truncated note that neither dump has. Without `--length`, it first says that the dump grew.
 - A `lookup` without `--length` that can't get the dump's size at its end, to see whether it grew, exits with 2.
 - A section that's held in memory is read again if the dump changed while it was read. It's refused with 2 if it keeps changing, or with `--offset` or `--length`, if two readings differ.
-- A dump is taken not to be written through a memory mapping while it's looked up. Such a write can be missed, as can one that's already under way. A dump that shows no sign of a change is read only once.
+- A dump is taken not to be written through a memory mapping while it's looked up. Such a write can be missed, as can one that's already under way. A dump that shows no sign of a change isn't read again to compare.
 - A sample is the same for the same size. Its size is rounded down to a multiple of four, and one under eight bytes is empty.
 - `bench` times every regular file that's directly in the folder, whatever its name. It names each link, folder or device that it skips, and refuses a folder with no files.
 - The walk that `bench` times visits each note in turn, on one core.
