@@ -130,10 +130,10 @@ fn report_truncated(offset: Size) -> u8 {
 fn bench_folder(folder: Path, options: Bench, build_index: fn([u8]) -> Index) -> u8 {
   entries = io.list(folder) catch e { return io.report(exit_bad_input, "notes: {e}") }
   for entry in entries {
-    if entry.stat.kind is not :file { Log.line("notes: skipped {entry.name}: not a regular file") }
+    if reason_to_skip(entry) is some(reason) { Log.line("notes: skipped {entry.name}: {reason}") }
   }
 
-  dumps = entries.filter(entry => entry.stat.kind is :file).sorted_by(entry => entry.stat.size)
+  dumps = entries.filter(entry => reason_to_skip(entry) is none).sorted_by(entry => entry.stat.size)
   if dumps.is_empty() {
     return io.report(exit_bad_input, "notes: the folder has no dumps")
   }
@@ -155,6 +155,14 @@ fn bench_folder(folder: Path, options: Bench, build_index: fn([u8]) -> Index) ->
 
   exit_code
 }
+
+fn reason_to_skip(entry: io.Entry) -> LogLine? {
+  if entry.stat.kind is not :file { return "not a regular file" }
+  if is_index_name(entry.name) { return "an index" }
+  none
+}
+
+fn is_index_name(name: Str) -> Bool { name.ends_with(".index") }
 
 fn bench_dump(folder: Path, name: Str, options: Bench, build_index: fn([u8]) -> Index) -> Summary {
   extent = Extent { offset: options.offset.bytes, length: options.length?.bytes }

@@ -236,6 +236,20 @@ test "nor a section with no whole note in a dump that has some" with scenarios {
   })
 }
 
+test "bench skips indexes, and a folder with only those has no dumps" with scenarios {
+  with_dumps(() => {
+    write_file("d/a.index", note(7, "abc") + note(2, "") + note(7, "defgh") + note(16, "z"))
+    stderr = "notes: skipped a.index: an index\n"
+    expect run_command("bench d --time 10ms")
+      == CommandResult { exit_code: 2, stderr: "{stderr}notes: the folder has no dumps\n" }
+
+    name = each("a.dump", "a.index.dump", "index")
+    write_file("d/{name}", "abc")
+    stdout = not_timed("{name}: 3 B, 0 notes, then a truncated one at offset 0")
+    expect run_command("bench d --time 10ms") == CommandResult { stdout, stderr }
+  })
+}
+
 test "a section is timed just if it has a whole note" (plan: Plan) with scenarios {
   types = each("", "--type 5")
   has_whole_note = Kind.all.any(kind => not plan.expected(kind).notes.is_empty())
