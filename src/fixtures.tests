@@ -4,6 +4,7 @@ import codec
 import io
 import ./dump { Extent, SectionFile, open_section }
 import ./notes { Found, Note }
+import ./pages { Encoder, Entry, Format }
 
 pub fn header(note_type: u32, length: u32) -> List<u8> {
   var bytes = List<u8>()
@@ -69,4 +70,11 @@ pub fn in_file(section: [u8]) -> SectionFile {
   extent = Extent { offset: 3, length: section.size }
   :in_file(file) = take open_section("dump", extent, 3, small_size: 0) else panic("it isn't empty")
   file
+}
+
+pub fn encode_pages(format: Format, entries: [Entry]) -> List<u8> {
+  var bytes = List<u8>(), encoder = Encoder(format)
+  for entry in entries { encoder.add(entry, page => bytes.extend(page)) }
+  encoder.end_page(page => bytes.extend(page))
+  bytes
 }

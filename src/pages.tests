@@ -1,9 +1,4 @@
-fn encode(format: Format, entries: [Entry]) -> List<u8> {
-  var bytes = List<u8>(), encoder = Encoder(format)
-  for entry in entries { encoder.add(entry, page => bytes.extend(page)) }
-  encoder.end_page(page => bytes.extend(page))
-  bytes
-}
+import ./fixtures { encode_pages }
 
 fn decode_all(format: Format, bytes: [u8]) -> List<Entry>? {
   var entries = List<Entry>()
@@ -27,7 +22,7 @@ test "entries read back" (notes: List<(u32, u32, u32)>, few_types: Bool, page_si
 
   entries.sort_by(entry => entry.note_type)
   format = Format { page_size: 27 + Int(page_size), section_size: offset, key: 7 }
-  expect decode_all(format, encode(format, entries)) == entries
+  expect decode_all(format, encode_pages(format, entries)) == entries
 }
 
 test "so do the largest numbers, in the smallest pages" {
@@ -37,11 +32,11 @@ test "so do the largest numbers, in the smallest pages" {
   ]
 
   format = Format { ..huge, page_size: each(27..=50) }
-  expect decode_all(format, encode(format, entries)) == entries
+  expect decode_all(format, encode_pages(format, entries)) == entries
 }
 
 fn two_pages() -> List<u8> {
-  encode(huge, List.filled_by(10, i => Entry { offset: 12 * i, note_type: 1, length: 3 }))
+  encode_pages(huge, List.filled_by(10, i => Entry { offset: 12 * i, note_type: 1, length: 3 }))
 }
 
 test "a page with any bit flipped is refused" {
@@ -67,7 +62,7 @@ test "a forged page can't give a note beyond the section" (body: List<u8>, secti
 }
 
 test "a note may end just where the section does" {
-  page = encode(huge, [Entry { offset: 4, note_type: 1, length: 3 }])
+  page = encode_pages(huge, [Entry { offset: 4, note_type: 1, length: 3 }])
   expect Format { ..huge, section_size: 15 }.decode(0, page) is not none
   expect Format { ..huge, section_size: 14 }.decode(0, page) is none
 }
