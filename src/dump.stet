@@ -2,6 +2,7 @@
 import cores
 import file_details { metadata_of }
 import io
+import system { FileTime }
 import unix { Metadata, Process }
 
 // Where the section is in a dump. With no length, it runs to the dump's end.
@@ -17,6 +18,9 @@ pub Unreadable is Shown {
     }
   }
 }
+
+// Which file a dump is, and all that shows whether it has changed.
+pub data Stamp { device: Int, inode: Int, size: Size, modified: FileTime, changed: FileTime }
 
 // How much of a section a core reads at a time. Only a larger section is worth starting cores for.
 const usual_piece_size = 4 << 20
