@@ -22,6 +22,16 @@ pub Unreadable is Shown {
 // Which file a dump is, and all that shows whether it has changed.
 pub data Stamp { device: Int, inode: Int, size: Size, modified: FileTime, changed: FileTime }
 
+fn Stamp.of(stat: Metadata) -> Stamp {
+  Stamp {
+    device: stat.device,
+    inode: stat.inode,
+    size: stat.size,
+    modified: stat.modified,
+    changed: stat.changed,
+  }
+}
+
 // How much of a section a core reads at a time. Only a larger section is worth starting cores for.
 const usual_piece_size = 4 << 20
 
@@ -125,7 +135,7 @@ pub type SectionFile {
   // Cores that read through one handle slow each other down, so the file is opened several times.
   handles: List<io.File>,
   stat: Metadata,
-  offset: Size,
+  pub readonly offset: Size,
   pub readonly size: Size,
 } where handles.size > 0
 
@@ -185,7 +195,32 @@ fn open_extent(path: Path, extent: Extent, handle_count: Int, small_size: Size) 
   stat = metadata_of(file)
   size = if stat.kind is :file { section_size(file, stat, extent) } else { 0 }
   if size <= small_size { return load_extent(file, extent) }
+  :in_file(SectionFile {
+    handles: reopen(path, file, stat, handle_count),
+    stat,
+    offset: extent.offset,
+    size,
+  })
+}
 
+// Leaves the section in its file, however small it is, and so refuses a pipe.
+pub fn open_section_file(path: Path, extent: Extent, handle_count: Int) -> SectionFile {
+  {
+    file = io.open(path)
+    stat = metadata_of(file)
+    size = section_size(file, stat, extent)
+    SectionFile {
+      handles: reopen(path, file, stat, handle_count),
+      stat,
+      offset: extent.offset,
+      size,
+    }
+  } catch io.Error(e) {
+    fail Unreadable.io(e)
+  }
+}
+
+fn reopen(path: Path, take file: io.File, stat: Metadata, handle_count: Int) -> List<io.File> {
   var handles: List<io.File> = [file]
   for _ in 1..handle_count {
     // One handle is enough to get the answer.
@@ -194,7 +229,7 @@ fn open_extent(path: Path, extent: Extent, handle_count: Int, small_size: Size) 
     handles.push(another)
   }
 
-  :in_file(SectionFile { handles, stat, offset: extent.offset, size })
+  handles
 }
 
 // Whether every read so far, as far as it was inside the section, has agreed with these bytes. A
@@ -243,6 +278,15 @@ pub fn SectionFile.may_have_changed(self) -> Bool {
   if now.size > @stat.size { return true }
   if (now.size, now.modified) != (@stat.size, @stat.modified) { fail @changed() }
   now.changed != @stat.changed
+}
+
+// The dump as it was when it was opened.
+pub fn SectionFile.stamp(self) -> Stamp { Stamp.of(@stat) }
+
+// Fails if the dump's size or either of its times has moved since it was opened.
+pub fn SectionFile.check_untouched(self) {
+  touched = was_touched(@handles[0], @stat) catch e { fail Unreadable.io(e) }
+  if touched { fail @changed() }
 }
 
 pub fn SectionFile.changed(self) -> Unreadable { :io(@handles[0].error(:changed)) }

@@ -2,7 +2,8 @@
 // by itself, and reads no section, so it can't share a mistake with the program.
 import codec
 import io
-import ./dump { Extent, SectionFile, open_section }
+import ./dump { Extent, SectionFile, open_section_file }
+import ./indexing
 import ./notes { Found, Note }
 import ./pages { Encoder, Entry, Format }
 
@@ -64,12 +65,16 @@ pub fn plain_listing(section: [u8], note_type: u32, notes: [Note]) -> Text {
 
 pub fn dump_around(section: [u8]) -> List<u8> { concat(["abc", section, note(1, "outside")]) }
 
-// Saves a section that isn't empty, with other bytes around it, and opens it as if it were large.
+// Saves a section with other bytes around it, and opens it as if it were large.
 pub fn in_file(section: [u8]) -> SectionFile {
   io.save("dump", dump_around(section))
-  extent = Extent { offset: 3, length: section.size }
-  :in_file(file) = take open_section("dump", extent, 3, small_size: 0) else panic("it isn't empty")
-  file
+  open_section_file("dump", Extent { offset: 3, length: section.size }, 3)
+}
+
+pub data TinyIndex { piece: u8, run: u8, page: u8 }
+
+pub fn TinyIndex.sizes(self) -> indexing.Sizes {
+  indexing.Sizes { piece: 8 + @piece % 64, run: 1 + @run % 16, page: 27 + @page % 32 }
 }
 
 pub fn encode_pages(format: Format, entries: [Entry]) -> List<u8> {

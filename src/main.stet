@@ -5,8 +5,10 @@ import ./arguments { ByteCount, NoteType }
 import ./bench
 import ./dump { Extent, Section, read_section }
 import ./index { Index }
+import ./indexing { NotSaved }
 import ./lookup
 import ./notes { first_truncated }
+import ./page_file { Unusable }
 import ./sample
 import ./summary { Summary }
 
@@ -32,6 +34,7 @@ const exit_pipe_closed: u8 = 141  // As when SIGPIPE ends a program.
 // Looks up notes in the notes section of a crash dump.
 type Command =
   | lookup(dump: cli.File, types: NoteTypes, Lookup)  // print the notes of each type
+  | index(dump: cli.File, index: cli.File, Indexing)  // save an index of every type, and list them
   | bench(folder: cli.File, Bench)  // time the walk against the index on each dump in a folder
   | sample(size: ByteCount)  // write a made-up dump of this size to standard output
 
@@ -39,6 +42,11 @@ data Lookup {
   offset: ByteCount = ByteCount { bytes: 0 },  // where the notes section starts in the dump
   length: ByteCount?,  // how long the section is, if it ends before the dump does
   walk: Bool,  // walk every note for each type, and build no index
+}
+
+data Indexing {
+  offset: ByteCount = ByteCount { bytes: 0 },  // where the notes section starts in the dump
+  length: ByteCount?,  // how long the section is, if it ends before the dump does
 }
 
 data Bench {
@@ -50,6 +58,7 @@ data Bench {
 
 Command is cli.Cli
 Lookup is cli.Cli { offset as "--offset BYTES", length as "--length BYTES" }
+Indexing is cli.Cli { offset as "--offset BYTES", length as "--length BYTES" }
 
 Bench is cli.Cli {
   offset as "--offset BYTES", length as "--length BYTES", types as "--type TYPE"
@@ -126,6 +135,29 @@ fn report_truncated(offset: Size) -> u8 {
   io.report(exit_truncated, "notes: the note at offset {offset} runs past the end of the section")
 }
 
+fn index_dump(path: Path, index: Path, options: Indexing) -> u8 {
+  if not is_index_name(index.display()) {
+    return io.report(exit_bad_input, "notes: an index's name has to end in .index")
+  }
+
+  extent = Extent { offset: options.offset.bytes, length: options.length?.bytes }
+  saved = indexing.save(dump.open_section_file(path, extent, 1), index) catch failure {
+    return match failure {
+      dump.Unreadable(e) => io.report(exit_bad_input, "notes: {e}")
+      NotSaved(:would_replace_dump) =>
+        io.report(exit_bad_input, "notes: the index would replace the dump")
+      NotSaved(:unwritable(e)) =>
+        io.report(exit_output_lost, "notes: the index can't be written: {e}")
+    }
+  }
+
+  indexing.print_totals(saved.notes) catch Unusable(e) {
+    return io.report(exit_output_lost, "notes: the output is incomplete: {e}")
+  }
+
+  report_truncated(saved.truncated_at else return 0)
+}
+
 // Goes from the smallest dump to the largest, and carries on past any that it can't time.
 fn bench_folder(folder: Path, options: Bench, build_index: fn([u8]) -> Index) -> u8 {
   entries = io.list(folder) catch e { return io.report(exit_bad_input, "notes: {e}") }
@@ -188,6 +220,7 @@ fn bench_dump(folder: Path, name: Str, options: Bench, build_index: fn([u8]) -> 
 fn run(command: Command, build_index: fn([u8]) -> Index) -> u8 {
   match command {
     :lookup(file, types, options) => lookup_dump(file.path(), types, options)
+    :index(file, index, options) => index_dump(file.path(), index.path(), options)
     :bench(folder, options) => bench_folder(folder.path(), options, build_index)
     :sample(size) => {
       io.with_stdout(add => sample.write_section(size.bytes, add))

@@ -3,7 +3,7 @@ import file_details
 import io
 import sim
 import tasks
-import server/scenarios { CommandResult, run_command, start_command, write_file }
+import server/scenarios { CommandResult, read_file_bytes, run_command, start_command, write_file }
 import ./fixtures { Kind, Plan, header, note }
 
 // Runs a test's commands on a machine that has one whole dump, and one that's truncated.
@@ -163,6 +163,102 @@ test "so it does in a dump that's left in its file, or read on all cores" with s
   scenarios.run(main, autostart: false, () => expect_told_of_growth(4 << 20, true, options, growth))
 }
 
+fn sevens() -> List<u8> {
+  note(7, "abc") + note(2, "") + note(7, "defgh") + note(16, "z")
+}
+
+const sevens_list = "type=2 notes=1 bytes=0\ntype=7 notes=2 bytes=8\ntype=16 notes=1 bytes=1\n"
+
+// With `--offset 5 --length 46`, the note at offset 32 is truncated.
+fn headed() -> List<u8> {
+  concat([
+    "HEAD!",
+    note(1, "ab"),
+    note(3, "wxyz"),
+    note(1, ""),
+    note(1, "0123456789"),
+    note(3, "q"),
+  ])
+}
+
+const truncated_at_32 = "notes: the note at offset 32 runs past the end of the section\n"
+
+// Runs some file calls as another program would.
+fn on_disk(action: fn() fails io.Error) {
+  scenarios.main_host().run_function(() => action() catch e { panic("{e}") })
+}
+
+test "index lists each type in rising order, and replaces the file that's there" with scenarios {
+  with_dumps(() => {
+    write_file("a.dump", sevens())
+    write_file("a.index", "old")
+    expect run_command("index a.dump a.index") == CommandResult { stdout: sevens_list }
+    expect read_file_bytes("a.index") is some(saved) and saved.starts_with("notesix1")
+  })
+}
+
+test "index lists the notes before a truncated one, and reports its offset" with scenarios {
+  with_dumps(() => {
+    write_file("b.dump", headed())
+    expect run_command("index b.dump b.index --offset 5 --length 46") == CommandResult {
+      exit_code: 1,
+      stdout: "type=1 notes=2 bytes=2\ntype=3 notes=1 bytes=4\n",
+      stderr: truncated_at_32,
+    }
+  })
+}
+
+test "index refuses a bad name or dump, and leaves the file as it was" with scenarios {
+  (arguments, message) = each(
+    ("whole cut", "an index's name has to end in .index"),
+    ("x a.index", "\"x\": no such file or folder"),
+    ("whole a.index --offset 37", "\"whole\": the section doesn't fit in this 36-byte dump"),
+  )
+
+  with_dumps(() => {
+    write_file("a.index", "old")
+    before = (read_file_bytes("cut"), read_file_bytes("a.index"))
+    expect run_command("index {arguments}")
+      == CommandResult { exit_code: 2, stderr: "notes: {message}\n" }
+    expect (read_file_bytes("cut"), read_file_bytes("a.index")) == before
+  })
+}
+
+test "index won't replace the dump, by any name or link" with scenarios {
+  names = each(
+    "a.index a.index",
+    "a.index d/../a.index",
+    "a.index soft.index",
+    "soft.index a.index",
+    "a.index hard.index",
+  )
+  with_dumps(() => {
+    write_file("a.index", sevens())
+    on_disk(() => {
+      io.make_folders("d")
+      file_details.make_symlink("a.index", "soft.index")
+      file_details.make_hard_link("a.index", "hard.index")
+    })
+
+    expect run_command("index {names}")
+      == CommandResult { exit_code: 2, stderr: "notes: the index would replace the dump\n" }
+    on_disk(
+      () => for name in ["a.index", "soft.index", "hard.index"] {
+        expect io.read("./{name}") == sevens()
+      }
+    )
+  })
+}
+
+test "index exits with 3, and lists nothing, if the index can't be written" with scenarios {
+  (index, reason) = each(("x/a.index", "no such file or folder"), ("d.index", "it's a folder"))
+  with_dumps(() => {
+    write_file("d.index/a", "")
+    stderr = "notes: the index can't be written: \"{index}\": {reason}\n"
+    expect run_command("index cut {index}") == CommandResult { exit_code: 3, stderr }
+  })
+}
+
 // The simulated clock stands still, so every lookup here is too quick to measure.
 fn untimed_summary(heading: Str, types: Str) -> Text {
   """
@@ -238,7 +334,7 @@ test "nor a section with no whole note in a dump that has some" with scenarios {
 
 test "bench skips indexes, and a folder with only those has no dumps" with scenarios {
   with_dumps(() => {
-    write_file("d/a.index", note(7, "abc") + note(2, "") + note(7, "defgh") + note(16, "z"))
+    write_file("d/a.index", sevens())
     stderr = "notes: skipped a.index: an index\n"
     expect run_command("bench d --time 10ms")
       == CommandResult { exit_code: 2, stderr: "{stderr}notes: the folder has no dumps\n" }
