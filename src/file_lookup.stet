@@ -58,7 +58,8 @@ fn Query.answer(self, take output: Output) -> Answer {
       if @section.holds(bytes) { printed.written == listing(bytes, @types[..i]) }
     }
 
-    printed = @print_batches(@types[i], by_slot[@wanted.slots[@types[i]]].batches, printed)
+    batches = by_slot[@wanted.slots[@types[i]]].batches
+    printed = print_batches(@section, @types[i], batches, printed, @sizes)
   }
 
   Answer { output: printed, truncated_at }
@@ -278,15 +279,29 @@ fn Batches.extend(edit self, notes: [Note], sizes: Sizes) {
   for note in notes { @push(note, sizes) }
 }
 
-fn Query.print_batches(
-  self,
+// Prints notes that were found in some other way, which have to be in the section's order.
+pub fn print_found(
+  section: SectionFile,
+  note_type: u32,
+  notes: [Note],
+  take output: Output,
+  sizes: Sizes,
+) -> Output {
+  var found = Batches {}
+  found.extend(notes, sizes)
+  print_batches(section, note_type, found.batches, output, sizes)
+}
+
+fn print_batches(
+  section: SectionFile,
   note_type: u32,
   batches: [PackedNotes],
   take output: Output,
+  sizes: Sizes,
 ) -> Output {
   claim if succeeds { result.is_shown == output.is_shown }
   claim every bytes: List<u8> {
-    if succeeds and @section.holds(bytes) {
+    if succeeds and section.holds(bytes) {
       result.written == output.written + lines(bytes, note_type, notes_in(batches))
     }
   }
@@ -295,19 +310,25 @@ fn Query.print_batches(
     List.filled_by(batches.size, job => job),
     :in_order,
     output,
-    job => @read_back(job, note_type, batches[job]),
-    (edit printed, take printout) => printout.print(@section, edit printed),
+    job => read_back(section, job, note_type, batches[job], sizes),
+    (edit printed, take printout) => printout.print(section, edit printed),
   )
 }
 
-fn Query.read_back(self, job: Size, note_type: u32, batch: PackedNotes) -> Printout {
+fn read_back(
+  section: SectionFile,
+  job: Size,
+  note_type: u32,
+  batch: PackedNotes,
+  sizes: Sizes,
+) -> Printout {
   claim every bytes: List<u8> {
-    if succeeds and @section.holds(bytes) {
+    if succeeds and section.holds(bytes) {
       result.in_full(bytes) == lines(bytes, note_type, batch.notes)
     }
   }
 
   var window = Window(job), printout = Printout { note_type }
-  printout.add(@section, edit window, batch.unpack(), @sizes)
+  printout.add(section, edit window, batch.unpack(), sizes)
   printout
 }

@@ -10,7 +10,9 @@ pub data Sizes {
   piece: Size = 128 << 10,  // What it reads at a time. This stays in its core's cache.
   lead_in: Size = 4 << 10,  // What it looks at to guess where its first note is.
   batch: Size = 96 << 10,   // About how much payload one job prints.
-} where 0 < batch <= region, piece >= header_size
+  // How many notes, not bytes, are taken from a saved index at a time.
+  saved_notes: Size = 1 << 18,
+} where 0 < batch <= region, piece >= header_size, saved_notes > 0
 
 // The types that were asked for. Each has a slot, which is its position among them.
 pub type Wanted {

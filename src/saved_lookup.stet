@@ -1,0 +1,60 @@
+// Looks up types in a saved index, and reads just their notes from the dump.
+import io
+import ./dump { Extent, SectionFile, Unreadable }
+import ./file_lookup
+import ./index_file { IndexFile, Label }
+import ./output { Output }
+import ./regions { Sizes }
+
+pub type Refusal = out_of_date | unreadable(Unreadable)
+
+// Prints the notes of each type, and returns the offset of the truncated note if there is one.
+pub fn print_notes(
+  path: Path,
+  index: IndexFile,
+  types: [u32],
+  handle_count: Int,
+  sizes: Sizes = Sizes {},
+) -> Size? {
+  {
+    section = open_indexed(path, index.label, handle_count)
+    var output = Output.stdout()
+    for wanted in types { output = print_type(section, index, wanted, output, sizes) }
+    section.check_untouched()
+  } catch Unreadable(e) {
+    fail refusal(e)
+  }
+
+  index.label.truncated_at
+}
+
+fn open_indexed(path: Path, label: Label, handle_count: Int) -> SectionFile {
+  extent = Extent { offset: label.offset, length: label.size }
+  section = dump.open_section_file(path, extent, handle_count)
+  if section.stamp() != label.dump { fail Refusal.out_of_date }
+  section
+}
+
+// The dump that was indexed was a regular file, and the section fitted in it.
+fn refusal(failure: Unreadable) -> Refusal {
+  match failure {
+    :too_short(_, _) | :io(io.Error { reason: :changed | :not_file, .. }) => :out_of_date
+    :io(_) => :unreadable(failure)
+  }
+}
+
+fn print_type(
+  section: SectionFile,
+  index: IndexFile,
+  wanted: u32,
+  take output: Output,
+  sizes: Sizes,
+) -> Output {
+  var cursor = index.pages().seek(wanted), printed = output
+  while cursor.next_type() == wanted {
+    notes = cursor.next_notes(wanted, sizes.saved_notes)
+    printed = file_lookup.print_found(section, wanted, notes, printed, sizes)
+  }
+
+  printed
+}
