@@ -5,11 +5,13 @@ import ./arguments { ByteCount, NoteType }
 import ./bench
 import ./dump { Extent, Section, read_section }
 import ./index { Index }
+import ./index_file
 import ./indexing { NotSaved }
 import ./lookup
 import ./notes { first_truncated }
 import ./page_file { Unusable }
 import ./sample
+import ./saved_lookup { Refusal }
 import ./summary { Summary }
 
 // A summary shows the times that were just taken, and lists the types that they were taken for.
@@ -39,10 +41,13 @@ type Command =
   | sample(size: ByteCount)  // write a made-up dump of this size to standard output
 
 data Lookup {
-  offset: ByteCount = ByteCount { bytes: 0 },  // where the notes section starts in the dump
+  offset: ByteCount?,  // where the notes section starts in the dump, if not at its start
   length: ByteCount?,  // how long the section is, if it ends before the dump does
-  walk: Bool,  // walk every note for each type, and build no index
+  walk: Bool,          // walk every note for each type, and build no index
+  index: cli.File?,    // answer from this index, which `notes index` saved
 }
+  where index is none or (offset is none and length is none and not walk),
+    "--index doesn't go with --offset, --length or --walk"
 
 data Indexing {
   offset: ByteCount = ByteCount { bytes: 0 },  // where the notes section starts in the dump
@@ -57,7 +62,11 @@ data Bench {
 }
 
 Command is cli.Cli
-Lookup is cli.Cli { offset as "--offset BYTES", length as "--length BYTES" }
+
+Lookup is cli.Cli {
+  offset as "--offset BYTES", length as "--length BYTES", index as "--index INDEX"
+}
+
 Indexing is cli.Cli { offset as "--offset BYTES", length as "--length BYTES" }
 
 Bench is cli.Cli {
@@ -108,7 +117,7 @@ fn lookup_dump(path: Path, types: NoteTypes, options: Lookup) -> u8 {
       and not report_truncated called
   }
 
-  extent = Extent { offset: options.offset.bytes, length: options.length?.bytes }
+  extent = Extent { offset: options.offset?.bytes else 0, length: options.length?.bytes }
   numbers = types.map(wanted => wanted.number)
   answer = {
     section = open_dump(path, extent, options.walk)
@@ -133,6 +142,25 @@ fn report_growth(size: Size) {
 
 fn report_truncated(offset: Size) -> u8 {
   io.report(exit_truncated, "notes: the note at offset {offset} runs past the end of the section")
+}
+
+fn lookup_saved(path: Path, types: NoteTypes, index: Path) -> u8 {
+  numbers = types.map(wanted => wanted.number)
+  truncated_at = saved_lookup.print_notes(
+    path,
+    index_file.open(index),
+    numbers,
+    dump.affordable_handles(),
+  ) catch failure {
+    return match failure {
+      Unusable(e) => io.report(exit_bad_input, "notes: the index can't be used: {e}")
+      Refusal(:out_of_date) => io.report(exit_bad_input, "notes: the index is out of date")
+      Refusal(:unreadable(e)) => io.report(exit_bad_input, "notes: {e}")
+      io.Error(e) => fail e
+    }
+  }
+
+  report_truncated(truncated_at else return 0)
 }
 
 fn index_dump(path: Path, index: Path, options: Indexing) -> u8 {
@@ -219,7 +247,10 @@ fn bench_dump(folder: Path, name: Str, options: Bench, build_index: fn([u8]) -> 
 
 fn run(command: Command, build_index: fn([u8]) -> Index) -> u8 {
   match command {
-    :lookup(file, types, options) => lookup_dump(file.path(), types, options)
+    :lookup(file, types, options) => {
+      index = options.index else return lookup_dump(file.path(), types, options)
+      lookup_saved(file.path(), types, index.path())
+    }
     :index(file, index, options) => index_dump(file.path(), index.path(), options)
     :bench(folder, options) => bench_folder(folder.path(), options, build_index)
     :sample(size) => {

@@ -2,6 +2,7 @@
 import file_details
 import io
 import sim
+import system { FileTime }
 import tasks
 import server/scenarios { CommandResult, read_file_bytes, run_command, start_command, write_file }
 import ./fixtures { Kind, Plan, header, note }
@@ -256,6 +257,142 @@ test "index exits with 3, and lists nothing, if the index can't be written" with
     write_file("d.index/a", "")
     stderr = "notes: the index can't be written: \"{index}\": {reason}\n"
     expect run_command("index cut {index}") == CommandResult { exit_code: 3, stderr }
+  })
+}
+
+// Runs a test's commands on a machine that has a.dump, and its index in a.index.
+fn with_index(scene: fn()) {
+  scenarios.run(main, autostart: false, () => {
+    write_file("a.dump", sevens())
+    expect run_command("index a.dump a.index") == CommandResult { stdout: sevens_list }
+    _ = tasks.sleep(1s)  // A change gets a later time.
+    scene()
+  })
+}
+
+test "lookup answers from a saved index" with scenarios {
+  with_index(() => {
+    stdout = """
+      type=16 offset=36 length=1 payload=7a
+      type=7 offset=0 length=3 payload=616263
+      type=7 offset=20 length=5 payload=6465666768
+      type=2 offset=12 length=0 payload=
+
+      """
+    expect run_command("lookup a.dump 16 9 7 2 --index a.index") == CommandResult { stdout }
+  })
+}
+
+test "the index remembers its section, and the truncated note" with scenarios {
+  with_dumps(() => {
+    write_file("b.dump", headed())
+    expect run_command("index b.dump b.index --offset 5 --length 46").exit_code == 1
+    stdout = """
+      type=3 offset=12 length=4 payload=7778797a
+      type=1 offset=0 length=2 payload=6162
+      type=1 offset=24 length=0 payload=
+
+      """
+    expect run_command("lookup b.dump 3 1 --index b.index")
+      == CommandResult { exit_code: 1, stdout, stderr: truncated_at_32 }
+  })
+}
+
+test "a lookup from a saved index ends just as the walk does" (plan: Plan) with scenarios {
+  types = Kind.all.map(kind => "{kind.note_type}").join(" ")
+  with_dumps(() => {
+    write_file("dump", concat(["xyz", plan.section()]))
+    walked = run_command("lookup dump {types} --walk --offset 3")
+    indexed = run_command("index dump a.index --offset 3")
+    expect (indexed.exit_code, indexed.stderr) == (walked.exit_code, walked.stderr)
+    expect run_command("lookup dump {types} --index a.index") == walked
+  })
+}
+
+test "a section with no whole note gets an index and no lines" with scenarios {
+  stderr = "notes: the note at offset 0 runs past the end of the section\n"
+  (dump, ending) = each(("", CommandResult {}), ("abc", CommandResult { exit_code: 1, stderr }))
+  with_dumps(() => {
+    write_file("dump", dump)
+    expect run_command("index dump a.index") == ending
+    expect run_command("lookup dump 0 --index a.index") == ending
+  })
+}
+
+test "--offset, --length and --walk are refused beside --index" with scenarios {
+  option = each("--offset 0", "--length 48", "--walk")
+  with_index(() => {
+    result = run_command("lookup a.dump 7 --index a.index {option}")
+    expect (result.exit_code, result.stdout) == (2, "")
+    expect result.stderr.contains("--index doesn't go with --offset, --length or --walk")
+  })
+}
+
+// What another program does to a.dump.
+type Change = overwrite | overwrite_keeping_time | append | shorten | touch
+
+fn Change.make(self) {
+  _ = tasks.sleep(1s)  // The change gets a later time.
+  on_disk(() => {
+    file = io.open_to_write("a.dump")
+    modified = file.stat().modified
+    match self {
+      :overwrite | :overwrite_keeping_time => file.write_at(12, header(7, 0))
+      :append => file.add(note(7, "more"))
+      :shorten => file.resize(12)
+      :touch => file_details.set_metadata(file, modified: FileTime.from_seconds(1))
+    }
+
+    if self is :overwrite_keeping_time { file_details.set_metadata(file, modified: modified) }
+  })
+}
+
+const out_of_date = CommandResult { exit_code: 2, stderr: "notes: the index is out of date\n" }
+
+test "an index is out of date once its dump has changed, and isn't rebuilt" with scenarios {
+  (change, wanted) = (each(Change.all), each(7, 9))
+  with_index(() => {
+    saved = read_file_bytes("a.index")
+    change.make()
+    expect run_command("lookup a.dump {wanted} --index a.index") == out_of_date
+    expect read_file_bytes("a.index") == saved
+  })
+}
+
+test "so it is for a copy, a folder or a dump that was renamed, but not for a link" with scenarios {
+  with_index(() => {
+    on_disk(() => {
+      io.copy_file("a.dump", "copy")
+      file_details.make_symlink("a.dump", "link")
+    })
+
+    expect run_command("lookup link 9 --index a.index") == CommandResult {}
+    expect run_command("lookup copy 7 --index a.index") == out_of_date
+    expect run_command("lookup . 7 --index a.index") == out_of_date
+
+    on_disk(() => io.rename("a.dump", "renamed"))
+    expect run_command("lookup renamed 7 --index a.index") == out_of_date
+    expect run_command("lookup a.dump 7 --index a.index")
+      == CommandResult { exit_code: 2, stderr: "notes: \"a.dump\": no such file or folder\n" }
+  })
+}
+
+test "lookup says why an index can't be used" with scenarios {
+  (name, reason) = each(
+    ("missing", "\"missing\": no such file or folder"),
+    ("other", "it isn't an index"),
+    ("short", "it's cut short"),
+    ("damaged", "it's damaged"),
+  )
+
+  with_index(() => {
+    saved = read_file_bytes("a.index") else panic("it was saved")
+    write_file("other", "this is some other program's file\n")
+    write_file("short", saved[..saved.size - 1])
+    write_file("damaged", saved[..saved.size - 1] + [0])
+    expect run_command("lookup a.dump 7 --index {name}")
+      == CommandResult { exit_code: 2, stderr: "notes: the index can't be used: {reason}\n" }
+    expect read_file_bytes("missing") is none
   })
 }
 
