@@ -396,6 +396,114 @@ test "lookup says why an index can't be used" with scenarios {
   })
 }
 
+// Runs a command, and does something else just before one of its file operations. Returns none if
+// the command had fewer.
+fn interrupt(command: Str, operation: Int, meddle: concurrent fn()) -> CommandResult? {
+  (result, meddled) =
+    sim.pause_at_file_operation(operation, 1m, () => run_command(command), _ => meddle())
+  if meddled is none { none } else { result }
+}
+
+test "whenever the dump changes during a lookup from an index, it ends as out of date"
+    with scenarios {
+  change = each(Change.all)
+  with_index(() => {
+    var operation = 1
+    loop {
+      write_file("a.dump", sevens())
+      expect run_command("index a.dump a.index").exit_code == 0
+      result =
+        interrupt("lookup a.dump 2 7 --index a.index", operation, () => change.make()) else break
+      expect (result.exit_code, result.stderr) == (out_of_date.exit_code, out_of_date.stderr)
+      operation += 1
+    }
+
+    expect operation > 10
+  })
+}
+
+test "whenever it changes during index, the index is refused, right or out of date" with scenarios {
+  (change, options) = (each(Change.all), each("", "--length 12"))
+  with_dumps(() => {
+    var operation = 1, endings = ""
+    loop {
+      write_file("a.dump", sevens())
+      write_file("a.index", "old")
+      result =
+        interrupt("index a.dump a.index {options}", operation, () => change.make()) else break
+      answer = run_command("lookup a.dump 2 7 --index a.index")
+      if result.exit_code != 0 {
+        expect result.exit_code == 2 and result.stdout == "" and result.stderr.contains("changed")
+        expect read_file_bytes("a.index") == "old".bytes
+        endings.add("x")
+      } else if answer == out_of_date {
+        endings.add(">")
+      } else {
+        expect answer == run_command("lookup a.dump 2 7 --walk {options}")
+        endings.add("<")
+      }
+
+      operation += 1
+    }
+
+    // A change is only let through before the dump is opened, or once the new index is written.
+    expect endings.trim_chars("<").trim_chars(">").bytes.all(ending => ending == 'x')
+    expect endings.count("<") <= 2 and endings.count("x") > endings.count(">")
+  })
+}
+
+test "the dump isn't replaced, whenever the index's name becomes a link to it" with scenarios {
+  with_dumps(() => {
+    write_file("a.dump", sevens())
+    var operation = 1
+    loop {
+      on_disk(() => io.remove("a.index"))
+      _ = interrupt("index a.dump a.index", operation, () => on_disk(() => {
+        io.remove("a.index")
+        file_details.make_symlink("a.dump", "a.index")
+      })) else break
+
+      expect read_file_bytes("a.dump") == sevens()
+      operation += 1
+    }
+
+    expect operation > 10
+  })
+}
+
+const read_index = "lookup a.dump 2 7 16 --index a.index"
+
+test "index saves all or nothing, and leaves the dump alone, whatever fails" with scenarios {
+  has_index = each(true, false)
+  with_index(() => {
+    if not has_index { on_disk(() => io.remove("a.index")) }
+    scenarios.check_all_or_nothing("index a.dump a.index --length 20")
+  })
+}
+
+test "on a full disk, index exits with 3, lists nothing and leaves the old index" with scenarios {
+  with_index(() => {
+    saved = read_file_bytes("a.index") else panic("it was saved")
+    free_bytes = each(0..saved.size)
+    scenarios.main_host().edit_disk(disk => disk.free_bytes = free_bytes)
+    result = run_command("index a.dump a.index --length 47")
+    expect (result.exit_code, result.stdout) == (3, "")
+    expect result.stderr.contains("notes: the index can't be written")
+    expect read_file_bytes("a.index") == saved
+    on_disk(() => expect io.list_names(".").filter(name => name.contains("index")) == ["a.index"])
+  })
+}
+
+test "an index can be saved during a lookup from it, or during another save" with scenarios {
+  (first, second) = each(
+    (read_index, "index a.dump a.index --length 20"),
+    ("index a.dump a.index --length 20", read_index),
+    ("index a.dump a.index --length 20", "index a.dump a.index --offset 12"),
+  )
+
+  with_index(() => scenarios.check_concurrent(first, second))
+}
+
 // The simulated clock stands still, so every lookup here is too quick to measure.
 fn untimed_summary(heading: Str, types: Str) -> Text {
   """
