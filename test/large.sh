@@ -9,7 +9,12 @@ dd if=/dev/null of=dumps/huge bs=1 seek=4294967304 2> /dev/null
 printf '\2\0\0\0\2\0\0\0hi\0\0' >> dumps/huge
 printf '\2\0\0\0\3\0\0\0hi' >> dumps/huge
 
-for option in '' --walk; do
+"$PROGRAM" index dumps/huge dumps/huge.index > out 2> err || [ $? = 1 ]
+[ "$(cat out)" = 'type=1 notes=1 bytes=4294967295
+type=2 notes=1 bytes=2' ]
+grep -q 'offset 4294967316 runs past the end' err
+
+for option in '' --walk '--index dumps/huge.index'; do
   code=0
   "$PROGRAM" lookup $option dumps/huge 2 > out 2> err || code=$?
   [ "$code" = 1 ]
