@@ -205,6 +205,11 @@ fn open_extent(path: Path, extent: Extent, handle_count: Int, small_size: Size) 
 
 // Leaves the section in its file, however small it is, and so refuses a pipe.
 pub fn open_section_file(path: Path, extent: Extent, handle_count: Int) -> SectionFile {
+  claim if succeeds {
+    result.offset == extent.offset
+      and result.size == (extent.length else result.stamp().size - extent.offset)
+  }
+
   {
     file = io.open(path)
     stat = metadata_of(file)

@@ -287,6 +287,13 @@ pub fn print_found(
   take output: Output,
   sizes: Sizes,
 ) -> Output {
+  claim if succeeds { result.is_shown == output.is_shown }
+  claim every bytes: List<u8> {
+    if succeeds and section.holds(bytes) {
+      result.written == output.written + lines(bytes, note_type, notes)
+    }
+  }
+
   var found = Batches {}
   found.extend(notes, sizes)
   print_batches(section, note_type, found.batches, output, sizes)

@@ -1,11 +1,12 @@
 // Saves the index of a section, and lists its types.
-import file_changes
+import file_changes { Writer }
 import io
 import ./dump { SectionFile, Window }
 import ./index_file { Label }
-import ./notes { header_size, stride }
+import ./notes { Note, first_truncated, header_size, notes_of_type, stride }
 import ./page_file { Unusable }
 import ./pages { Entry, Format, PageSize }
+import ./regions { are_between }
 import ./sorter { Sorted, Sorter }
 
 // How the work is cut up. No answer depends on these, and tests use tiny ones.
@@ -32,6 +33,30 @@ pub fn save(section: SectionFile, path: Path, sizes: Sizes = Sizes {}) -> Saved 
 }
 
 fn write_index(section: SectionFile, path: Path, sizes: Sizes) -> Saved {
+  // Apart from its scratch file, it writes only by one save to `path`.
+  claim never uses files except [
+    files.read,
+    Sorter.new,
+    Sorter.add,
+    Sorter.finish,
+    file_changes.save_by_writer,
+    Writer.add,
+    Writer.rewrite,
+    Writer.sync,
+  ]
+  claim before file_changes.save_by_writer(to, _, _) {
+    to == path and refuse_dump(path: path) returned _
+  }
+
+  claim if succeeds { file_changes.save_by_writer returned _ }
+
+  // That save isn't finished unless the dump was found unchanged after it had all been read.
+  claim before SectionFile.check_untouched(_) {
+    scan returned _ and index_file.write returned _ and not file_changes.save_by_writer returned _
+  }
+
+  claim if succeeds { SectionFile.check_untouched returned _ }
+
   refuse_dump(section, path)
   format = Format { page_size: sizes.page, section_size: section.size, key: 0 }
   var sorter = Sorter(path, format, sizes.run)
@@ -68,8 +93,26 @@ fn refuse_dump(section: SectionFile, path: Path) {
 
 // Gives the sorter each whole note in turn, and returns the offset of the truncated one.
 fn scan(section: SectionFile, sizes: Sizes, edit sorter: Sorter) -> Size? {
+  proved require sorter.added == []
+
+  // For every type, it finds the walk's notes in the walk's order, and the same truncated note.
+  claim every bytes: List<u8>, wanted: u32 {
+    if succeeds and section.holds(bytes) {
+      notes_among(sorter.added, wanted) == notes_of_type(bytes, 0, wanted)
+        and result == first_truncated(bytes, 0)
+    }
+  }
+
   var window = Window(0), offset: Size = 0
   while offset < section.size {
+    invariant every bytes: List<u8>, wanted: u32 {
+      if section.holds(bytes) {
+        window.is_part_of(bytes)
+          and are_between(bytes, 0, offset, wanted, notes_among(sorter.added, wanted))
+          and first_truncated(bytes, offset) == first_truncated(bytes, 0)
+      }
+    }
+
     room = section.size - offset - header_size
     if room < 0 { return offset }
 
@@ -85,6 +128,10 @@ fn scan(section: SectionFile, sizes: Sizes, edit sorter: Sorter) -> Size? {
   }
 
   none
+}
+
+spec fn notes_among(entries: [Entry], wanted: u32) -> [Note] {
+  entries.flat_map(entry => if entry.note_type == wanted { [entry.note()] } else { [] })
 }
 
 data Total { note_type: u32, notes: Size = 0, bytes: Size = 0 }

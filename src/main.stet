@@ -27,6 +27,9 @@ claim before summary.case_text(_, counted) {
     and counted == (first_truncated(section, 0) else section.size)
 }
 
+// Only `index` writes to a file.
+claim never uses files except [files.read, index_dump]
+
 const exit_truncated: u8 = 1
 const exit_bad_input: u8 = 2
 const exit_output_lost: u8 = 3
@@ -145,6 +148,22 @@ fn report_truncated(offset: Size) -> u8 {
 }
 
 fn lookup_saved(path: Path, types: NoteTypes, index: Path) -> u8 {
+  claim never uses files except [files.read]
+  claim never uses Stdout except [saved_lookup.print_notes]
+
+  // It exits with 0 or 1 only if the lookup finished. With 1, it reports the truncated note.
+  claim if succeeds and result <= 1 { saved_lookup.print_notes returned _ }
+  claim if succeeds and result == 1 { report_truncated called }
+  claim if succeeds {
+    every saved_lookup.print_notes(_, _, _, _, _) returned truncated_at {
+      result == if truncated_at is none { 0 } else { 1 }
+    }
+  }
+
+  claim before report_truncated(offset) {
+    any saved_lookup.print_notes returned truncated_at { truncated_at == offset }
+  }
+
   numbers = types.map(wanted => wanted.number)
   truncated_at = saved_lookup.print_notes(
     path,
@@ -164,6 +183,16 @@ fn lookup_saved(path: Path, types: NoteTypes, index: Path) -> u8 {
 }
 
 fn index_dump(path: Path, index: Path, options: Indexing) -> u8 {
+  claim never uses files except [files.read, indexing.save]
+  claim before indexing.save(_, to, _) { to == index and index.display().ends_with(".index") }
+
+  // Nothing is listed, and it doesn't exit with 0 or 1, unless the index was saved.
+  claim never uses Stdout except [indexing.print_totals]
+  claim before indexing.print_totals(_) { indexing.save returned _ }
+  claim if succeeds and result <= 1 {
+    indexing.save returned _ and indexing.print_totals returned _
+  }
+
   if not is_index_name(index.display()) {
     return io.report(exit_bad_input, "notes: an index's name has to end in .index")
   }

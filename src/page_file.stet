@@ -1,7 +1,7 @@
 // Reads and searches a list of pages in a file, with one page in memory at a time.
 import io
 import ./notes { Note }
-import ./pages { Entry, Format }
+import ./pages { Entry, Format, are_sound }
 
 // Why an index can't be used.
 pub type Unusable = io(io.Error) | not_an_index | cut_short | damaged
@@ -31,6 +31,8 @@ fn PageFile.read(self, number: Size) -> List<Entry> {
 
 // Returns a cursor at the first entry of this type, or else of a higher one.
 pub fn PageFile.seek(self, wanted: u32) -> Cursor {
+  claim if succeeds { result.pages.format == @format }
+
   // That entry is in the first page that doesn't end with a lower type.
   var low: Size = 0, high = @count()
   while low < high {
@@ -45,7 +47,13 @@ pub fn PageFile.seek(self, wanted: u32) -> Cursor {
   cursor
 }
 
-pub type Cursor { pages: PageFile, next_page: Size, entries: List<Entry> = [], at: Size = 0 }
+pub type Cursor {
+  pub readonly pages: PageFile,
+  next_page: Size,
+  entries: List<Entry> = [],
+  at: Size = 0,
+}
+  claim are_sound(@entries, @pages.format.section_size)
 
 // Returns none at the end of the list.
 pub fn Cursor.next_type(self) -> u32? { @entries.get(@at)?.note_type }
@@ -62,6 +70,11 @@ pub inline fn Cursor.next_of(edit self, wanted: u32) -> Entry? {
 
 // Moves past the next notes of this type, up to `limit` of them, and returns them.
 pub fn Cursor.next_notes(edit self, wanted: u32, limit: Size) -> List<Note> {
+  claim @pages.format == old @pages.format
+  claim if succeeds {
+    every note in result { note.offset + 8 + note.length <= @pages.format.section_size }
+  }
+
   var notes = List<Note>()
   while notes.size < limit and @next_of(wanted) is some(entry) { notes.push(entry.note()) }
   notes

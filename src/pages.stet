@@ -65,14 +65,28 @@ inline fn read_entry(body: [u8], edit at: Int, base: Base, section_size: Size) -
 
 inline fn read_size(body: [u8], edit at: Int) -> Size? { Size.of(try leb128.read(body, edit at)) }
 
+pub spec fn are_sound(entries: [Entry], section_size: Int) -> Bool {
+  (every entry in entries { entry.offset + 8 + entry.length <= section_size })
+    and every i in 1..entries.size { entries[i - 1].precedes(entries[i]) }
+}
+
 // Returns none if the page is damaged.
 pub fn Format.decode(self, number: Size, page: [u8]) -> List<Entry>? {
+  claim if result is not none { page.le64(0) == @checksum(number, page[8..]) }
+
+  // Even a forged page only gives notes that are inside the section, and in order.
+  claim if result is some(entries) { entries.size > 0 and are_sound(entries, @section_size) }
+  claim never panics
+
   checksum = try page.le64(0)
   body = page[checksum_size..]
   if checksum != @checksum(number, body) { return none }
 
   var entries = List<Entry>(), base = Base {}, at = 0
   while at < body.size and body[at] != 0 {
+    invariant are_sound(entries, @section_size)
+    invariant if entries.last() is some(last) { base == Base.after(last) }
+
     entry = try read_entry(body, edit at, base, @section_size)
     entries.push(entry)
     base = Base.after(entry)

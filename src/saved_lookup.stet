@@ -16,6 +16,28 @@ pub fn print_notes(
   handle_count: Int,
   sizes: Sizes = Sizes {},
 ) -> Size? {
+  // Notes are only printed from the section that was indexed, in a dump that had the label's stamp
+  // when it was opened.
+  claim never uses Stdout except [file_lookup.print_found]
+  claim before file_lookup.print_found(section, _, _, _, _) {
+    section.stamp() == index.label.dump
+      and section.offset == index.label.offset
+      and section.size == index.label.size
+  }
+
+  // Whatever the index holds, no payload extends beyond that section.
+  claim before file_lookup.print_found(_, _, notes, _, _) {
+    every note in notes { note.offset + 8 + note.length <= index.label.size }
+  }
+
+  // It only succeeds if the dump still had that stamp after the last note was printed.
+  claim if succeeds {
+    any SectionFile.check_untouched(section) returned _ { section.stamp() == index.label.dump }
+  }
+
+  claim before file_lookup.print_found(_, _, _, _, _) { not SectionFile.check_untouched called }
+  claim if succeeds { result == index.label.truncated_at }
+
   {
     section = open_indexed(path, index.label, handle_count)
     var output = Output.stdout()

@@ -1,4 +1,5 @@
 import system { FakeDisk, FakeStdout }
+import ./dump { Stamp }
 import ./fixtures { Kind, Plan, TinyIndex, in_file, note, plain_listing }
 import ./indexing
 import ./notes { walk }
@@ -46,6 +47,33 @@ test "so it does for every type in a sample" {
     indexing.Sizes { run: 100, page: 64 },
     Sizes { saved_notes: 20 },
   )
+}
+
+test "another file is refused even if its bytes, size and times are the same" {
+  Fs.files["dump"] = note(1, "a")
+  Fs.files["twin"] = note(1, "a")
+  extent = Extent { offset: 0, length: none }
+  (section, twin) =
+    (dump.open_section_file("dump", extent, 1), dump.open_section_file("twin", extent, 1))
+  expect Stamp { ..twin.stamp(), inode: section.stamp().inode } == section.stamp()
+
+  _ = indexing.save(section, "a.index")
+  expect print_notes("twin", index_file.open("a.index"), [1], 1) fails Refusal.out_of_date
+  expect Stdout.out.is_empty()
+}
+
+test "so is a note whose header has changed with no other sign" {
+  _ = indexing.save(in_file(note(1, "abcd") + note(1, "e")), "a.index")
+  old_index = index_file.open("a.index")
+  section = in_file(note(1, "abcd") + each(note(2, "e"), note(1, "ef")))
+  var cursor = old_index.pages().seek(1)
+  notes = cursor.next_notes(1, 9)
+  expect file_lookup.print_found(section, 1, notes, Output.stdout(), Sizes {}) fails :io(io.Error {
+    reason: :changed,
+    ..,
+  })
+
+  expect Stdout.out.is_empty()
 }
 
 test "a damaged index gives the right answer, or fails after the start of it" (

@@ -10,10 +10,13 @@ pub type Sorter {
   run_size: Size,
   pending: List<Entry> = [],
   bounds: List<Size> = [0],  // Where each run starts in the file, and then where the last one ends.
+  pub readonly added: ProofOnly<List<Entry>> = proof_only([]),
 }
 
 // The scratch file is in the same folder as `beside`. A run has `run_size` notes.
 pub fn Sorter.new(beside: Path, format: Format, run_size: Size) -> Sorter {
+  claim if succeeds { result.added == [] }
+
   Sorter { scratch: create_scratch(beside), format, run_size }
 }
 
@@ -37,7 +40,10 @@ fn create_scratch(beside: Path) -> io.File {
 
 // Notes have to be added in the section's order.
 pub inline fn Sorter.add(edit self, entry: Entry) {
+  claim @added == old @added + [entry]
+
   @pending.push(entry)
+  @added = proof_only(@added + [entry])
   if @pending.size >= @run_size { @write_run() }
 }
 
