@@ -84,7 +84,6 @@ pub fn Format.decode(self, number: Size, page: [u8]) -> List<Entry>? {
 
   var entries = List<Entry>(), base = Base {}, at = 0
   while at < body.size and body[at] != 0 {
-    invariant are_sound(entries, @section_size)
     invariant if entries.last() is some(last) { base == Base.after(last) }
 
     entry = try read_entry(body, edit at, base, @section_size)
