@@ -1,7 +1,7 @@
 # Notes
 
 ## Open questions about the spec
-None.
+- May the program read any file, and not just those on its command line? `index` needs `may edit $2` in package.stet, and in a `lookup` the second operand is the first type. Stet doesn't let a link lead out of a folder that may be edited. So `notes lookup 7/a.dump 7` now exits with 2 if a.dump is a symbolic link to somewhere outside the folder `7`. Writing the type as `0x7` gets around it. `may read anything` is Stet's way to allow such links, but it gives up the limit on reading, so it hasn't been added.
 
 ## Rules that must always hold
 1. For any dump and note type, the index gives me the same notes in the same order as the walk.
@@ -37,6 +37,7 @@ None.
 - A lookup that meets damage in its index may already have printed some notes. They're the start of the right answer.
 - `--index` takes a file of any name, and `--offset 0` beside it is refused like any other offset.
 - If INDEX is a symbolic link, the file that it leads to is replaced, and the link stays.
+- `index` needs to create files in INDEX's folder, even if INDEX is a link to another.
 - `index` can exit with 3 after the whole new index is in place: if its list can't be printed, or if the disk fails as the new name is synced.
 - A sample is the same for the same size. Its size is rounded down to a multiple of four, and one under eight bytes is empty.
 - `bench` times every regular file that's directly in the folder, unless its name ends in `.index`. It names each index, link, folder or device that it skips, and refuses a folder with nothing else.
