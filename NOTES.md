@@ -1,12 +1,12 @@
 # Notes
 
 ## Open questions about the spec
-- May the program read any file, and not just those on its command line? `index` needs `may edit $2` in package.stet, and in a `lookup` the second operand is the first type. Stet doesn't let a link lead out of a folder that may be edited. So `notes lookup 7/a.dump 7` now exits with 2 if a.dump is a symbolic link to somewhere outside the folder `7`. Writing the type as `0x7` gets around it. `may read anything` is Stet's way to allow such links, but it gives up the limit on reading, so it hasn't been added.
+- May `lookup --first N` leave a truncated note unreported, if it lies after the notes that were asked for? The ticket wants it to finish as soon as each type has its N. But rule 3 says that a lookup tells me of the truncated note, and without a saved index, only reading on to the section's end can find that. The ticket doesn't name rule 3, so the rule is kept: the lookup reads on, and exits with 1 if it finds one. Stopping would take a lookup of common types in 4 GiB from about 0.2 s to a few milliseconds, but exit code 0 would no longer mean that the section is whole.
 
 ## Rules that must always hold
 1. For any dump and note type, the index gives me the same notes in the same order as the walk.
-2. I get every note of my type that comes before the first truncated note, and no other.
-3. Both lookups stop at the first note whose declared length runs past the end of the section, and both tell me its offset.
+2. I get every note of my type that comes before the first truncated note, and no other. With `--first N`, I get the first N of those.
+3. Both lookups stop at the first note whose declared length runs past the end of the section, and both tell me its offset. That's so with `--first` too, however late that note comes.
 4. No payload that I'm given extends beyond the section.
 5. I'm only shown a timing for inputs on which the walk and the index agreed, and both times are for all the types that are listed. The times and the speedup come from the same rounds.
 6. When the difference between them can't be told from noise, I'm told so, and no speedup is claimed.
@@ -15,6 +15,8 @@
 9. If a lookup left out the end of a section that grew while it ran, I'm told so.
 10. A lookup from a saved index gives me just what the walk gives for the dump as it is now, or it fails and says so, however stale or damaged the index is. The exceptions are a change that moves neither the dump's size nor its times, and an index that's forged on purpose. Rule 4 holds even then.
 11. Even if `index` fails or is killed, INDEX is either as it was or the whole new index, and my dump is never changed.
+12. With `--first N`, I get for each type just the first N lines that the same lookup prints for it without `--first`, or all of them if there are fewer.
+13. The program keeps its limit of reading only what its command line names. So `lookup 7/a.dump 7` may be refused if a.dump is a link that leads out of the folder `7`.
 
 ## Other rules
 - The whole file is the section, unless `--offset` and `--length` say where it is. The program doesn't guess at the team's format for the rest of a dump.
@@ -39,6 +41,7 @@
 - If INDEX is a symbolic link, the file that it leads to is replaced, and the link stays.
 - `index` needs to create files in INDEX's folder, even if INDEX is a link to another.
 - `index` can exit with 3 after the whole new index is in place: if its list can't be printed, or if the disk fails as the new name is synced.
+- `--first` has no highest N, and takes it in decimal or in hexadecimal after `0x`, like a type.
 - A sample is the same for the same size. Its size is rounded down to a multiple of four, and one under eight bytes is empty.
 - `bench` times every regular file that's directly in the folder, unless its name ends in `.index`. It names each index, link, folder or device that it skips, and refuses a folder with nothing else.
 - The walk that `bench` times visits each note in turn, on one core.
