@@ -23,6 +23,8 @@ If there's no `--length` or `--index`, and the dump has grown past what was read
 
 The count is from the start of the dump, whatever `--offset` says, and the exit code is still 0 or 1. Later notes are missing, and a truncated note may just be one that crosses the old end, so look it up again. A pipe never gets this line, nor does a dump that was only renamed.
 
+The program may only read what its command line names. As a result, `notes lookup 7/a.dump 7` is refused with exit code 2 if a.dump is a symbolic link that leads out of the folder `7`. That only happens if the first type, as it's written, is also the name of a folder in the working one that holds the link. To get around it, write the type another way, as in `notes lookup 7/a.dump 0x7`.
+
 **`notes index DUMP INDEX`** saves an index of every type in INDEX, whose name has to end in `.index`. It takes `--offset` and `--length`. It then lists the types that have whole notes in rising order, with the total of their payloads, as in `type=7 notes=2 bytes=8`. With a truncated note, it saves and lists the notes before it, and reports it as `lookup` does.
 
 It refuses a pipe, a dump that changes or grows meanwhile, and an INDEX that's the dump itself by any name or link. Even if it fails or is killed, INDEX is as it was or is the whole new index. A kill can leave a hidden file beside it, whose name ends in `.saving~`. The next `index` to that INDEX removes it, and until then `bench` takes it for a dump.

@@ -35,6 +35,14 @@ expect_exit 2 sh -c 'cat whole | "$PROGRAM" lookup /dev/stdin 1 --length 12'
 expect_exit 2 "$PROGRAM" lookup missing 1
 expect_text err 'no such file or folder'
 
+# A link can't lead out of a folder that has the first type's name, unless that's written another way.
+mkdir 1
+ln -s ../whole 1/link
+expect_exit 2 "$PROGRAM" lookup 1/link 1
+expect_text err 'access is denied'
+expect_exit 0 "$PROGRAM" lookup 1/link 0x1
+expect_text out 'payload=616263'
+
 "$PROGRAM" sample 64K > sample
 [ "$(wc -c < sample)" = 65536 ]
 expect_exit 0 "$PROGRAM" lookup sample 1
