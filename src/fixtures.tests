@@ -4,7 +4,7 @@ import codec
 import io
 import ./dump { Extent, SectionFile, open_section_file }
 import ./indexing
-import ./notes { Found, Note }
+import ./notes { Found, Note, walk }
 import ./pages { Encoder, Entry, Format }
 
 pub fn header(note_type: u32, length: u32) -> List<u8> {
@@ -61,6 +61,17 @@ pub fn plain_listing(section: [u8], note_type: u32, notes: [Note]) -> Text {
       "type={note_type} offset={found.offset} length={found.length} payload={payload}\n"
     })
     .join("")
+}
+
+// For each type, the first lines of what a lookup with no limit should print.
+pub fn first_listing(section: [u8], types: [u32], limit: Size) -> Text {
+  var text = ""
+  for wanted in types {
+    all = plain_listing(section, wanted, walk(section, wanted).notes)
+    for line in all.lines().first_items(limit) { text.add("{line}\n") }
+  }
+
+  text
 }
 
 pub fn dump_around(section: [u8]) -> List<u8> { concat(["abc", section, note(1, "outside")]) }

@@ -155,7 +155,7 @@ fn lookup_saved(path: Path, types: NoteTypes, index: Path) -> u8 {
   claim if succeeds and result <= 1 { saved_lookup.print_notes returned _ }
   claim if succeeds and result == 1 { report_truncated called }
   claim if succeeds {
-    every saved_lookup.print_notes(_, _, _, _, _) returned truncated_at {
+    every saved_lookup.print_notes(_, _, _, _, _, _) returned truncated_at {
       result == if truncated_at is none { 0 } else { 1 }
     }
   }

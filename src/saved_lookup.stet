@@ -3,18 +3,20 @@ import io
 import ./dump { Extent, SectionFile, Unreadable }
 import ./file_lookup
 import ./index_file { IndexFile, Label }
+import ./notes { no_limit }
 import ./output { Output }
 import ./regions { Sizes }
 
 pub type Refusal = out_of_date | unreadable(Unreadable)
 
-// Prints the notes of each type, and returns the offset of the truncated note if there is one.
+// Prints up to `limit` notes of each type, and returns the offset of any truncated note.
 pub fn print_notes(
   path: Path,
   index: IndexFile,
   types: [u32],
   handle_count: Int,
   sizes: Sizes = Sizes {},
+  limit: Size = no_limit,
 ) -> Size? {
   // Notes are only printed from the section that was indexed, in a dump that had the label's stamp
   // when it was opened.
@@ -41,7 +43,10 @@ pub fn print_notes(
   {
     section = open_indexed(path, index.label, handle_count)
     var output = Output.stdout()
-    for wanted in types { output = print_type(section, index, wanted, output, sizes) }
+    for wanted in types {
+      output = print_type(section, index, wanted, limit, output, sizes)
+    }
+
     section.check_untouched()
   } catch Unreadable(e) {
     fail refusal(e)
@@ -69,12 +74,14 @@ fn print_type(
   section: SectionFile,
   index: IndexFile,
   wanted: u32,
+  limit: Size,
   take output: Output,
   sizes: Sizes,
 ) -> Output {
-  var cursor = index.pages().seek(wanted), printed = output
-  while cursor.next_type() == wanted {
-    notes = cursor.next_notes(wanted, sizes.saved_notes)
+  var cursor = index.pages().seek(wanted), printed = output, left = limit
+  while left > 0 and cursor.next_type() == wanted {
+    notes = cursor.next_notes(wanted, min(left, sizes.saved_notes))
+    left -= notes.size
     printed = file_lookup.print_found(section, wanted, notes, printed, sizes)
   }
 

@@ -1,6 +1,6 @@
 import system { FakeDisk, FakeStdout }
 import ./dump { Stamp }
-import ./fixtures { Kind, Plan, TinyIndex, in_file, note, plain_listing }
+import ./fixtures { Kind, Plan, TinyIndex, first_listing, in_file, note, plain_listing }
 import ./indexing
 import ./notes { walk }
 import ./page_file
@@ -9,8 +9,8 @@ import ./sample
 with Fs, Disk, FileInfo, FileControl = FakeDisk.new()
 with Stdout, Console = FakeStdout.new()
 
-fn look_up(types: [u32], sizes: Sizes) -> Size? {
-  print_notes("dump", index_file.open("a.index"), types, 3, sizes)
+fn look_up(types: [u32], sizes: Sizes, limit: Size = no_limit) -> Size? {
+  print_notes("dump", index_file.open("a.index"), types, 3, sizes, limit)
 }
 
 fn walk_listing(bytes: [u8], types: [u32]) -> List<u8> {
@@ -47,6 +47,26 @@ test "so it does for every type in a sample" {
     indexing.Sizes { run: 100, page: 64 },
     Sizes { saved_notes: 20 },
   )
+}
+
+test "with a limit, it prints each type's first notes, and still gives the truncated one" (
+  plan: Plan,
+  kinds: [Kind; 3],
+  tiny: TinyIndex,
+  limit: u8,
+) {
+  (bytes, types) = (plan.section(), kinds.map(kind => kind.note_type))
+  _ = indexing.save(in_file(bytes), "a.index", tiny.sizes())
+  expect look_up(types, small_sizes, 1 + limit % 8) == walk(bytes, 0).truncated_at
+  expect Stdout.out == first_listing(bytes, types, 1 + limit % 8).bytes
+}
+
+test "it reads little of the dump or the index to print the first of many notes" {
+  _ = indexing.save(in_file(note(1, "a").repeat(2000)), "a.index", indexing.Sizes { page: 64 })
+  reads_before = Disk.read_at.calls.size + Disk.read_at_yielding.calls.size
+  expect look_up([1], Sizes {}, 1) is none
+  expect Stdout.out == "type=1 offset=0 length=1 payload=61\n".bytes
+  expect Disk.read_at.calls.size + Disk.read_at_yielding.calls.size - reads_before <= 12
 }
 
 test "another file is refused even if its bytes, size and times are the same" {
