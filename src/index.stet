@@ -52,6 +52,12 @@ pub fn Index.lookup(self, wanted: u32) -> Found {
   Found { notes: @by_type.get(wanted)?.unpack() else [], truncated_at: @truncated_at }
 }
 
+pub fn Index.lookup_first(self, wanted: u32, limit: Size) -> List<Note> {
+  claim result == @lookup(wanted).notes.first_items(limit)
+
+  @by_type.get(wanted)?.unpack(limit) else []
+}
+
 pub fn Index.has(self, note_type: u32) -> Bool { @by_type.has(note_type) }
 
 pub data Tally { note_type: u32, count: Size }

@@ -13,6 +13,11 @@ test "the index finds what was written" (plan: Plan, wanted: Kind) {
   expect Index(plan.section()).lookup(wanted.note_type) == plan.expected(wanted)
 }
 
+test "it gives just the first of them if there's a limit" (plan: Plan, wanted: Kind, limit: u8) {
+  expect Index(plan.section()).lookup_first(wanted.note_type, limit % 8)
+    == plan.expected(wanted).notes.first_items(limit % 8)
+}
+
 test "the index agrees with the walk on a damaged section" (plan: Plan, damage: List<(u16, u8)>) {
   var section = plan.section() + note(1, "")
   for (at, byte) in damage { section[Int(at) % section.size] = byte }

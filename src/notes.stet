@@ -101,6 +101,40 @@ pub fn walk(section: [u8], wanted: u32) -> Found {
   Found { notes, truncated_at: none }
 }
 
+// Walks until it has `limit` notes of one type, or meets the section's end or a truncated note.
+// Returns those notes, and the offset at which it stopped.
+pub fn walk_first(section: [u8], wanted: u32, limit: Size) -> (List<Note>, Size) {
+  claim result.0 == first_notes(section, 0, wanted, limit)
+  claim first_truncated(section, result.1) == first_truncated(section, 0)
+  claim never panics
+  claim terminates
+
+  var notes = List<Note>(), offset: Size = 0
+  while notes.size < limit and header_at(section, offset) is some(header) {
+    prefetch_after(section, offset, header.length)
+    if header.note_type == wanted { notes.push(Note { offset, length: header.length }) }
+    offset += stride(header.length)
+  }
+
+  (notes, offset)
+}
+
+// Walks on from the note at `start`, and returns the offset of the truncated note if there is one.
+pub fn find_truncated(section: [u8], start: Size) -> Size? {
+  claim result == first_truncated(section, start)
+  claim never panics
+  claim terminates
+
+  var offset = start
+  while offset < section.size {
+    header = header_at(section, offset) else return offset
+    prefetch_after(section, offset, header.length)
+    offset += stride(header.length)
+  }
+
+  none
+}
+
 // The format again, for the claims. It shares no code with the walk, so that one slip can't change
 // both.
 
@@ -135,4 +169,9 @@ pub spec fn notes_of_type(section: [u8], offset: Int, wanted: u32) -> [Note] {
   later = notes_of_type(section, next_offset(section, offset), wanted)
   if section.le32(offset) != wanted { return later }
   [Note { offset, length: u32(declared_length(section, offset)) }] + later
+}
+
+// The first `limit` of those, or all of them if there are fewer.
+pub spec fn first_notes(section: [u8], offset: Int, wanted: u32, limit: Size) -> [Note] {
+  notes_of_type(section, offset, wanted).first_items(limit)
 }

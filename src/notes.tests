@@ -46,3 +46,19 @@ test "a payload that looks like a note isn't one" {
 test "the walk finds what was written" (plan: Plan, wanted: Kind) {
   expect walk(plan.section(), wanted.note_type) == plan.expected(wanted)
 }
+
+test "a walk with a limit finds the first notes, and can go on to the truncated one" (
+  plan: Plan,
+  wanted: Kind,
+  limit: u8,
+) {
+  expected = plan.expected(wanted)
+  (notes, stop) = walk_first(plan.section(), wanted.note_type, limit % 8)
+  expect notes == expected.notes.first_items(limit % 8)
+  expect find_truncated(plan.section(), stop) == expected.truncated_at
+}
+
+test "it stops as soon as it has them" {
+  section = note(2, "") + note(1, "a") + note(2, "") + note(1, "")
+  expect walk_first(section, 1, 1) == ([Note { offset: 8, length: 1 }], 20)
+}

@@ -1,5 +1,5 @@
 // A list of notes that takes a third of the memory of a List<Note>.
-import ./notes { Note }
+import ./notes { Note, no_limit }
 
 // A short note that's near the one before it takes one word: the distance between their offsets,
 // and then its length in the low 12 bits. Any other takes four: `escape`, its length, and the two
@@ -82,12 +82,12 @@ pub fn PackedNotes.shrink_to_fit(edit self) {
   @words.shrink_to_fit()
 }
 
-pub fn PackedNotes.unpack(self) -> List<Note> {
-  claim result == @notes
+pub fn PackedNotes.unpack(self, limit: Size = no_limit) -> List<Note> {
+  claim result == @notes.first_items(limit)
   claim never panics
 
   var at = 0, offset: Size = 0
-  List.filled_by(@count, i => {
+  List.filled_by(min(@count, limit), i => {
     invariant at == @starts[i] and offset == offset_before(@notes, i)
 
     word = @words[at]
