@@ -4,27 +4,28 @@
 import cores
 import ./dump { SectionFile, Window }
 import ./listing { Answer, lines, listing }
-import ./notes { Note, first_truncated, notes_of_type }
+import ./notes { Note, first_notes, first_truncated, no_limit }
 import ./output { Output }
 import ./packed { PackedNotes }
 import ./printout { Printout }
 import ./regions { Region, Sizes, Wanted, are_between, guess_first }
 
-// Prints the notes of each type.
+// Prints up to `limit` notes of each type.
 pub fn print_notes(
   section: SectionFile,
   types: [u32],
   take output: Output,
   sizes: Sizes = Sizes {},
+  limit: Size = no_limit,
 ) -> Answer {
   require types.size > 0
   proved require output.written == []
   claim if succeeds { result.output.is_shown == output.is_shown }
   claim every bytes: List<u8> {
-    if succeeds and section.holds(bytes) { result.is_right(bytes, types) }
+    if succeeds and section.holds(bytes) { result.is_right(bytes, types, limit) }
   }
 
-  query = Query { section, types, wanted: Wanted(types), sizes }
+  query = Query { section, types, wanted: Wanted(types), limit, sizes }
   answer = query.answer(output)
 
   // A dump that was only added to, or renamed, gives the same answer again.
@@ -36,14 +37,14 @@ pub fn print_notes(
   answer
 }
 
-type Query { section: read SectionFile, types: [u32], wanted: Wanted, sizes: Sizes }
+type Query { section: read SectionFile, types: [u32], wanted: Wanted, limit: Size, sizes: Sizes }
   where types.size > 0
 
 fn Query.answer(self, take output: Output) -> Answer {
   proved require output.written == []
   claim if succeeds { result.output.is_shown == output.is_shown }
   claim every bytes: List<u8> {
-    if succeeds and @section.holds(bytes) { result.is_right(bytes, @types) }
+    if succeeds and @section.holds(bytes) { result.is_right(bytes, @types, @limit) }
   }
 
   index = @index_and_print_first(output)
@@ -55,7 +56,7 @@ fn Query.answer(self, take output: Output) -> Answer {
   var printed = first_printed
   for i in 1..@types.size {
     invariant every bytes: List<u8> {
-      if @section.holds(bytes) { printed.written == listing(bytes, @types[..i]) }
+      if @section.holds(bytes) { printed.written == listing(bytes, @types[..i], @limit) }
     }
 
     batches = by_slot[@wanted.slots[@types[i]]].batches
@@ -67,34 +68,37 @@ fn Query.answer(self, take output: Output) -> Answer {
 
 type FileIndex {
   by_slot: List<Batches>,
-  output: Output,  // This has had the first type's notes that are indexed.
-  next: Size = 0,  // The offset of the first note that isn't indexed.
+  output: Output,    // This has had the first type's notes that are indexed.
+  lines_left: Size,  // How many more of those it may have.
+  next: Size = 0,    // The offset of the first note that isn't indexed.
   truncated_at: Size? = none,
   regions_done: Size = 0,
 }
 
-// Whether the index has all that the walk finds before `next`.
+// Whether the index has all that the walk finds before `next`, up to the limit.
 spec fn Query.is_indexed(self, index: FileIndex, bytes: [u8]) -> Bool {
   first_truncated(bytes, 0) == first_truncated(bytes, index.next)
     and (index.truncated_at is none
       or (index.truncated_at == index.next and index.truncated_at == first_truncated(bytes, 0)))
-    and @lists_first(bytes, 0, index.next, index.output.written)
+    and lines(bytes, @types[0], first_notes(bytes, 0, @types[0], @limit))
+      == index.output.written
+        + lines(bytes, @types[0], first_notes(bytes, index.next, @types[0], index.lines_left))
     and index.by_slot.size == @wanted.slots.size
     and every note_type, slot in @wanted.slots {
       if @types[1..].has(note_type) {
-        are_between(bytes, 0, index.next, note_type, notes_in(index.by_slot[slot].batches))
+        first_notes(bytes, 0, note_type, @limit)
+          == notes_in(index.by_slot[slot].batches)
+            + first_notes(bytes, index.next, note_type, index.by_slot[slot].notes_left)
       }
     }
 }
 
-// Whether the text has the lines of the first type's notes between two offsets.
-spec fn Query.lists_first(self, bytes: [u8], first: Int, next: Int, text: [u8]) -> Bool {
-  lines(bytes, @types[0], notes_of_type(bytes, first, @types[0]))
-    == text + lines(bytes, @types[0], notes_of_type(bytes, next, @types[0]))
-}
-
 // One type's notes in the section's order, cut into jobs for printing.
-type Batches { batches: List<PackedNotes> = [], room_in_last: Int = 0 }
+type Batches {
+  batches: List<PackedNotes> = [],
+  room_in_last: Int = 0,
+  notes_left: Size,  // How many more notes the limit allows.
+}
 
 spec fn notes_in(batches: [PackedNotes]) -> [Note] { batches.flat_map(batch => batch.notes) }
 
@@ -115,14 +119,15 @@ fn Batches.push(edit self, note: Note, sizes: Sizes) {
   if @room_in_last <= 0 { last.shrink_to_fit() }
 }
 
-// A region's index, and the lines for its notes of the first type.
-data Indexed { region: Region, printout: Printout }
+// A region's index, and its notes of the first type with their lines.
+data Indexed { region: Region, listed: List<Note>, printout: Printout }
 
 // Whether it has all that a walk finds, if that starts at the region's first offset.
 spec fn Query.is_right(self, indexed: Indexed, bytes: [u8]) -> Bool {
   region = indexed.region
   region.ends_right(bytes)
-    and @lists_first(bytes, region.first, region.next, indexed.printout.in_full(bytes))
+    and are_between(bytes, region.first, region.next, @types[0], indexed.listed)
+    and indexed.printout.in_full(bytes) == lines(bytes, @types[0], indexed.listed)
     and region.by_slot.size == @wanted.slots.size
     and every note_type, slot in @wanted.slots {
       if @types[1..].has(note_type) {
@@ -143,7 +148,11 @@ fn Query.index_and_print_first(self, take output: Output) -> FileIndex {
   cores.fold(
     List.filled_by(@section.size.ceil_div(@sizes.region), job => job),
     :in_order,
-    FileIndex { by_slot: List.filled(@wanted.slots.size, Batches {}), output },
+    FileIndex {
+      by_slot: List.filled(@wanted.slots.size, Batches { notes_left: @limit }),
+      output,
+      lines_left: @limit,
+    },
     job => @index_from_guess(job),
     (edit index, take guessed) => @add_region(edit index, guessed),
   )
@@ -234,8 +243,9 @@ fn Query.index_region(self, edit window: Window, first: Size, end: Size) -> Inde
   }
 
   // The first type's notes are only kept if it's asked for again.
-  if not @types[1..].has(@types[0]) { region.by_slot[slot] = [] }
-  Indexed { region, printout }
+  listed = replace(edit region.by_slot[slot], [])
+  if @types[1..].has(@types[0]) { region.by_slot[slot].extend(listed) }
+  Indexed { region, listed, printout }
 }
 
 fn Query.accept(self, edit index: FileIndex, indexed: Indexed) {
@@ -256,27 +266,44 @@ fn Query.accept(self, edit index: FileIndex, indexed: Indexed) {
     }
   }
 
-  indexed.printout.print(@section, edit index.output)
+  @print_listed(indexed, index.lines_left, edit index.output)
+  index.lines_left -= min(indexed.listed.size, index.lines_left)
   add_found(edit index.by_slot, indexed.region.by_slot, @sizes)
   index.next = indexed.region.next
   index.truncated_at = if indexed.region.is_truncated { index.next } else { none }
   index.output.mark(index.next)
 }
 
+// Prints up to `limit` of a region's lines.
+fn Query.print_listed(self, indexed: Indexed, limit: Size, edit output: Output) {
+  if indexed.listed.size <= limit { return indexed.printout.print(@section, edit output) }
+
+  var window = Window(0), printout = Printout { note_type: @types[0] }
+  printout.add(@section, edit window, indexed.listed[..limit], @sizes)
+  printout.print(@section, edit output)
+}
+
 fn add_found(edit by_slot: List<Batches>, found: [List<Note>], sizes: Sizes) {
   require found.size == by_slot.size
   claim by_slot.size == found.size
-  claim every slot in 0..found.size {
-    notes_in(by_slot[slot].batches) == notes_in((old by_slot)[slot].batches) + found[slot]
-  }
+  claim every slot in 0..found.size { by_slot[slot].has_taken((old by_slot)[slot], found[slot]) }
 
   for slot, notes in found { by_slot[slot].extend(notes, sizes) }
 }
 
+// Adds as many of these notes as the limit allows.
 fn Batches.extend(edit self, notes: [Note], sizes: Sizes) {
-  claim notes_in(@batches) == notes_in(old @batches) + notes
+  claim @has_taken(old self, notes)
 
-  for note in notes { @push(note, sizes) }
+  taken = notes.first_items(@notes_left)
+  for note in taken { @push(note, sizes) }
+  @notes_left -= taken.size
+}
+
+spec fn Batches.has_taken(self, earlier: Batches, notes: [Note]) -> Bool {
+  taken = notes.first_items(earlier.notes_left)
+  notes_in(@batches) == notes_in(earlier.batches) + taken
+    and @notes_left == earlier.notes_left - taken.size
 }
 
 // Prints notes that were found in some other way, which have to be in the section's order.
@@ -294,7 +321,7 @@ pub fn print_found(
     }
   }
 
-  var found = Batches {}
+  var found = Batches { notes_left: notes.size }
   found.extend(notes, sizes)
   print_batches(section, note_type, found.batches, output, sizes)
 }

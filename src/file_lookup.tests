@@ -2,7 +2,7 @@ import file_details
 import io
 import system { FakeDisk, FakeStdout }
 import tasks
-import ./fixtures { Kind, Plan, dump_around, header, in_file, note, plain_listing }
+import ./fixtures { Kind, Plan, dump_around, first_listing, header, in_file, note, plain_listing }
 import ./notes { walk }
 import ./sample
 
@@ -56,6 +56,29 @@ test "it prints what the walk finds in a sample" {
   var bytes = List<u8>()
   sample.write_section(100_000, one => bytes.extend(one))
   expect_same_as_walk(bytes, [1, 16, 33, 64, 0], Sizes { region: 16_384, piece: 5000, batch: 2000 })
+}
+
+fn expect_first_lines(bytes: [u8], types: [u32], sizes: Sizes, limit: Size) {
+  expect print_notes(in_file(bytes), types, Output.stdout(), sizes, limit).truncated_at
+    == walk(bytes, 0).truncated_at
+  expect Stdout.out == first_listing(bytes, types, limit).bytes
+}
+
+test "with a limit, it prints each type's first notes, and still finds the truncated one" (
+  plan: Plan,
+  kinds: [Kind; 3],
+  tiny: TinySizes,
+  limit: u8,
+) {
+  bytes = note(1, "") + plan.section()
+  expect_first_lines(bytes, kinds.map(kind => kind.note_type), tiny.sizes(), 1 + limit % 6)
+}
+
+test "so it does wherever the limit falls, among short notes and long ones" {
+  whole = List.filled_by(30, i => note(u32(i % 3), "x".repeat(if i % 7 == 0 { 70 } else { 1 })))
+  bytes = whole.flatten() + each(note(4, ""), header(1, 9))
+  types: List<u32> = each([1], [1, 2, 1], [0, 257, 4, 2, 2])
+  expect_first_lines(bytes, types, small_sizes, each(1..=11))
 }
 
 // The proof takes it on trust that the cores' results are added up in order.

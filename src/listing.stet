@@ -1,18 +1,19 @@
 // How the lookup command prints notes: a line for each, with its type, offset, length and payload.
 import codec
-import ./notes { Note, first_truncated, notes_of_type }
+import ./notes { Note, first_notes, first_truncated }
 import ./output { Output }
 
 // What a lookup wrote, and the offset of the truncated note if there is one.
 pub data Answer { output: Output, truncated_at: Size? }
 
-// What rules 1 to 4 ask of any lookup. `notes.walk` is proved to find just these notes.
-pub spec fn Answer.is_right(self, section: [u8], types: [u32]) -> Bool {
-  @output.written == listing(section, types) and @truncated_at == first_truncated(section, 0)
+// What rules 1 to 4 and 12 ask of any lookup. With `no_limit`, `notes.walk` is proved to find just
+// these notes.
+pub spec fn Answer.is_right(self, section: [u8], types: [u32], limit: Size) -> Bool {
+  @output.written == listing(section, types, limit) and @truncated_at == first_truncated(section, 0)
 }
 
-pub spec fn listing(section: [u8], types: [u32]) -> [u8] {
-  types.flat_map(wanted => lines(section, wanted, notes_of_type(section, 0, wanted)))
+pub spec fn listing(section: [u8], types: [u32], limit: Size) -> [u8] {
+  types.flat_map(wanted => lines(section, wanted, first_notes(section, 0, wanted, limit)))
 }
 
 pub spec fn lines(section: [u8], note_type: u32, notes: [Note]) -> [u8] {

@@ -3,16 +3,17 @@ import ./dump { Section }
 import ./file_lookup
 import ./index { Index }
 import ./listing { Answer, listing, write_notes }
-import ./notes { first_truncated, walk }
+import ./notes { find_truncated, first_truncated, walk_first }
 import ./output { Output }
 
-// Only a section that's in memory can be walked.
-pub fn print_notes(section: Section, types: [u32], walks: Bool) -> Answer {
+// Prints up to `limit` notes of each type. Only a section that's in memory can be walked.
+pub fn print_notes(section: Section, types: [u32], walks: Bool, limit: Size) -> Answer {
   require types.size > 0, not walks or section is :in_memory(_, _)
 
-  // However it's looked up, it writes just the walk's notes, and returns the walk's truncated note.
+  // However it's looked up, it writes just the walk's first notes of each type, and returns the
+  // walk's truncated note, even if that comes after them all.
   claim every bytes: List<u8> {
-    if succeeds and section.holds(bytes) { result.is_right(bytes, types) }
+    if succeeds and section.holds(bytes) { result.is_right(bytes, types, limit) }
   }
 
   // What it writes is what's printed, since nothing but the answer's output can print.
@@ -22,27 +23,42 @@ pub fn print_notes(section: Section, types: [u32], walks: Bool) -> Answer {
 
   output = Output.stdout()
   match section {
-    :in_memory(bytes, _) => print_from_memory(bytes, types, walks, output)
-    :in_file(file) => file_lookup.print_notes(file, types, output)
+    :in_memory(bytes, _) => print_from_memory(bytes, types, walks, limit, output)
+    :in_file(file) => file_lookup.print_notes(file, types, output, limit: limit)
   }
 }
 
-fn print_from_memory(section: [u8], types: [u32], walks: Bool, take output: Output) -> Answer {
+fn print_from_memory(
+  section: [u8],
+  types: [u32],
+  walks: Bool,
+  limit: Size,
+  take output: Output,
+) -> Answer {
   require types.size > 0
   proved require output.written == []
   claim if succeeds {
-    result.output.is_shown == output.is_shown and result.is_right(section, types)
+    result.output.is_shown == output.is_shown and result.is_right(section, types, limit)
   }
 
-  index: Index? = if walks { none } else { Index(section) }
-  var answer = Answer { output, truncated_at: none }
-  for i, wanted in types {
-    invariant i == 0 or answer.truncated_at == first_truncated(section, 0)
+  var printed = output
+  if not walks {
+    index = Index(section)
+    for wanted in types {
+      write_notes(section, wanted, index.lookup_first(wanted, limit), edit printed)
+    }
 
-    found = index?.lookup(wanted) else walk(section, wanted)
-    write_notes(section, wanted, found.notes, edit answer.output)
-    answer.truncated_at = found.truncated_at
+    return Answer { output: printed, truncated_at: index.truncated_at }
   }
 
-  answer
+  var furthest: Size = 0
+  for wanted in types {
+    invariant first_truncated(section, furthest) == first_truncated(section, 0)
+
+    (found, stop) = walk_first(section, wanted, limit)
+    write_notes(section, wanted, found, edit printed)
+    furthest = max(furthest, stop)
+  }
+
+  Answer { output: printed, truncated_at: find_truncated(section, furthest) }
 }

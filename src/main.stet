@@ -8,7 +8,7 @@ import ./index { Index }
 import ./index_file
 import ./indexing { NotSaved }
 import ./lookup
-import ./notes { first_truncated }
+import ./notes { first_truncated, no_limit }
 import ./page_file { Unusable }
 import ./sample
 import ./saved_lookup { Refusal }
@@ -85,7 +85,7 @@ fn lookup_dump(path: Path, types: NoteTypes, options: Lookup) -> u8 {
   // All that it prints comes from one lookup, of the types that were given.
   claim never uses Stdout except [lookup.print_notes]
   claim lookup.print_notes.calls.size <= 1
-  claim before lookup.print_notes(_, numbers, walks) {
+  claim before lookup.print_notes(_, numbers, walks, _) {
     numbers == types.map(wanted => wanted.number) and walks == options.walk
   }
 
@@ -93,7 +93,7 @@ fn lookup_dump(path: Path, types: NoteTypes, options: Lookup) -> u8 {
   claim if succeeds and result <= 1 { lookup.print_notes returned _ }
   claim if succeeds and result == 1 { report_truncated called }
   claim if succeeds {
-    every lookup.print_notes(_, _, _) returned answer {
+    every lookup.print_notes(_, _, _, _) returned answer {
       result
         == if Section.outgrown_size failed _ {
           2
@@ -124,7 +124,7 @@ fn lookup_dump(path: Path, types: NoteTypes, options: Lookup) -> u8 {
   numbers = types.map(wanted => wanted.number)
   answer = {
     section = open_dump(path, extent, options.walk)
-    printed = lookup.print_notes(section, numbers, options.walk)
+    printed = lookup.print_notes(section, numbers, options.walk, no_limit)
     if section.outgrown_size(extent) is some(size) { report_growth(size) }
     printed
   } catch dump.Unreadable(e) {
