@@ -28,10 +28,31 @@ pub ByteCount is FromText {
   }
 }
 
-// Reads a decimal number, or a hexadecimal one after 0x.
+pub data NoteCount { count: Size }
+
+NoteCount is Shown {
+  fn text(self) -> Text { "{@count}" }
+}
+
+pub NoteCount is FromText {
+  misfit = "must be a whole number of at least 1"
+
+  // A number that's too large for a Size asks for every note, just as the largest Size does.
+  fn read(text: Str) -> NoteCount? {
+    (digits, radix) = split_radix(text)
+    count = try digits.parse_size_clamped(radix)
+    if count == 0 { none } else { NoteCount { count } }
+  }
+}
+
 fn parse_number(text: Str) -> Int? {
-  if text.strip_prefix("0x") is some(digits) { return digits.parse_digits(16) }
-  text.parse_digits(10)
+  (digits, radix) = split_radix(text)
+  digits.parse_digits(radix)
+}
+
+// A number is decimal, or hexadecimal after 0x.
+fn split_radix(text: Str) -> (Str, Int) {
+  if text.strip_prefix("0x") is some(digits) { (digits, 16) } else { (text, 10) }
 }
 
 test "a type is decimal or hexadecimal, and fits in 32 bits" {
@@ -43,4 +64,11 @@ test "a type is decimal or hexadecimal, and fits in 32 bits" {
 test "a number of bytes may be hexadecimal, or have a unit" {
   expect ByteCount.read(each("4096", "0x1000", "4K", "4KiB")) == ByteCount { bytes: 4096 }
   expect ByteCount.read(each("", "-1", "0.5", "0x1K", "9223372036854775807")) is none
+}
+
+test "a count of notes is a whole number from 1 up, however large" {
+  expect NoteCount.read("1") == NoteCount { count: 1 }
+  expect NoteCount.read(each("16", "0x10")) == NoteCount { count: 16 }
+  expect NoteCount.read("9".repeat(30)) == NoteCount { count: Size.largest() }
+  expect NoteCount.read(each("", "0", "0x0", "-1", "1.5", "1K", "few")) is none
 }

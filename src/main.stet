@@ -1,7 +1,7 @@
 // The notes command: its arguments, its output and its exit codes.
 import cli
 import io
-import ./arguments { ByteCount, NoteType }
+import ./arguments { ByteCount, NoteCount, NoteType }
 import ./bench
 import ./dump { Extent, Section, read_section }
 import ./index { Index }
@@ -46,11 +46,14 @@ type Command =
 data Lookup {
   offset: ByteCount?,  // where the notes section starts in the dump, if not at its start
   length: ByteCount?,  // how long the section is, if it ends before the dump does
+  first: NoteCount?,   // print only the first N notes of each type
   walk: Bool,          // walk every note for each type, and build no index
   index: cli.File?,    // answer from this index, which `notes index` saved
 }
   where index is none or (offset is none and length is none and not walk),
     "--index doesn't go with --offset, --length or --walk"
+
+fn Lookup.limit(self) -> Size { @first?.count else no_limit }
 
 data Indexing {
   offset: ByteCount = ByteCount { bytes: 0 },  // where the notes section starts in the dump
@@ -67,7 +70,10 @@ data Bench {
 Command is cli.Cli
 
 Lookup is cli.Cli {
-  offset as "--offset BYTES", length as "--length BYTES", index as "--index INDEX"
+  offset as "--offset BYTES",
+  length as "--length BYTES",
+  first as "--first N",
+  index as "--index INDEX"
 }
 
 Indexing is cli.Cli { offset as "--offset BYTES", length as "--length BYTES" }
@@ -82,11 +88,13 @@ type NoteTypes = List<NoteType> where it.size > 0
 type BenchTime = Duration where it >= 10ms, "has to be at least 10ms"
 
 fn lookup_dump(path: Path, types: NoteTypes, options: Lookup) -> u8 {
-  // All that it prints comes from one lookup, of the types that were given.
+  // All that it prints comes from one lookup, of the types and to the limit that were given.
   claim never uses Stdout except [lookup.print_notes]
   claim lookup.print_notes.calls.size <= 1
-  claim before lookup.print_notes(_, numbers, walks, _) {
-    numbers == types.map(wanted => wanted.number) and walks == options.walk
+  claim before lookup.print_notes(_, numbers, walks, limit) {
+    numbers == types.map(wanted => wanted.number)
+      and walks == options.walk
+      and limit == (options.first?.count else no_limit)
   }
 
   // It exits with 0 or 1 only if that lookup finished. With 1, it reports the truncated note.
@@ -124,7 +132,7 @@ fn lookup_dump(path: Path, types: NoteTypes, options: Lookup) -> u8 {
   numbers = types.map(wanted => wanted.number)
   answer = {
     section = open_dump(path, extent, options.walk)
-    printed = lookup.print_notes(section, numbers, options.walk, no_limit)
+    printed = lookup.print_notes(section, numbers, options.walk, options.limit())
     if section.outgrown_size(extent) is some(size) { report_growth(size) }
     printed
   } catch dump.Unreadable(e) {
@@ -147,7 +155,7 @@ fn report_truncated(offset: Size) -> u8 {
   io.report(exit_truncated, "notes: the note at offset {offset} runs past the end of the section")
 }
 
-fn lookup_saved(path: Path, types: NoteTypes, index: Path) -> u8 {
+fn lookup_saved(path: Path, types: NoteTypes, index: Path, limit: Size) -> u8 {
   claim never uses files except [files.read]
   claim never uses Stdout except [saved_lookup.print_notes]
 
@@ -170,6 +178,7 @@ fn lookup_saved(path: Path, types: NoteTypes, index: Path) -> u8 {
     index_file.open(index),
     numbers,
     dump.affordable_handles(),
+    limit: limit,
   ) catch failure {
     return match failure {
       Unusable(e) => io.report(exit_bad_input, "notes: the index can't be used: {e}")
@@ -278,7 +287,7 @@ fn run(command: Command, build_index: fn([u8]) -> Index) -> u8 {
   match command {
     :lookup(file, types, options) => {
       index = options.index else return lookup_dump(file.path(), types, options)
-      lookup_saved(file.path(), types, index.path())
+      lookup_saved(file.path(), types, index.path(), options.limit())
     }
     :index(file, index, options) => index_dump(file.path(), index.path(), options)
     :bench(folder, options) => bench_folder(folder.path(), options, build_index)

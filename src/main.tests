@@ -152,14 +152,14 @@ fn expect_told_of_growth(filler: Size, is_cut: Bool, options: Str, growth: Growt
 }
 
 test "whenever a dump grows, a lookup reads all of it or says that it didn't" with scenarios {
-  options = "{each("", "--walk")} {each("", "--offset 8", "--length SIZE")}"
+  options = "{each("", "--walk")} {each("", "--offset 8", "--length SIZE", "--first 1")}"
   (is_cut, growth) = (each(false, true), each(Growth.all))
   scenarios.run(main, autostart: false, () => expect_told_of_growth(0, is_cut, options, growth))
 }
 
 test "so it does in a dump that's left in its file, or read on all cores" with scenarios {
   set_time_limit(120s)
-  options = each("", "--walk", "--offset 8", "--length SIZE")
+  options = each("", "--walk", "--offset 8", "--length SIZE", "--first 1")
   growth = each(Growth.all)
   scenarios.run(main, autostart: false, () => expect_told_of_growth(4 << 20, true, options, growth))
 }
@@ -328,6 +328,111 @@ test "--offset, --length and --walk are refused beside --index" with scenarios {
   })
 }
 
+// Runs a test's commands on a machine whose a.dump has three notes of type 7, three of type 2 and
+// one of type 16, and whose a.index is its index.
+fn with_threes(scene: fn()) {
+  with_dumps(() => {
+    write_file("a.dump", concat([
+      note(7, "abc"),
+      note(2, ""),
+      note(7, "defgh"),
+      note(7, "ij"),
+      note(16, "z"),
+      note(2, "wxyz"),
+      note(2, "q"),
+    ]))
+
+    stdout = "type=2 notes=3 bytes=5\ntype=7 notes=3 bytes=10\ntype=16 notes=1 bytes=1\n"
+    expect run_command("index a.dump a.index") == CommandResult { stdout }
+    scene()
+  })
+}
+
+fn each_lookup() -> Text { each("lookup", "lookup --walk", "lookup --index a.index") }
+
+test "--first counts for each type by itself, and for each time that it's given" with scenarios {
+  lookup = each_lookup()
+  with_threes(() => {
+    expect run_command("{lookup} a.dump 2 7 --first 1") == CommandResult {
+      stdout: "type=2 offset=12 length=0 payload=\ntype=7 offset=0 length=3 payload=616263\n",
+    }
+
+    of_2 = "type=2 offset=12 length=0 payload=\ntype=2 offset=60 length=4 payload=7778797a\n"
+    of_7 = "type=7 offset=0 length=3 payload=616263\ntype=7 offset=20 length=5 payload=6465666768\n"
+    of_16 = "type=16 offset=48 length=1 payload=7a\n"
+    expect run_command("{lookup} a.dump 7 9 16 2 7 --first 2")
+      == CommandResult { stdout: "{of_7}{of_16}{of_2}{of_7}" }
+    expect run_command("{lookup} a.dump 2 16 9 7 2 --first 2")
+      == CommandResult { stdout: "{of_2}{of_16}{of_7}{of_2}" }
+    expect run_command("{lookup} a.dump 2 7 --first 99999999999999999999")
+      == run_command("{lookup} a.dump 2 7")
+  })
+}
+
+test "--first only counts the notes in the section" with scenarios {
+  with_dumps(() => {
+    inside = [note(1, "ab"), note(3, "wxyz"), note(1, ""), note(3, "k"), note(1, "c")].flatten()
+    write_file("b.dump", concat(["HEAD!", note(3, "out"), inside, note(3, "out")]))
+    stdout = """
+      type=3 offset=12 length=4 payload=7778797a
+      type=3 offset=32 length=1 payload=6b
+      type=1 offset=0 length=2 payload=6162
+      type=1 offset=24 length=0 payload=
+      type=1 offset=44 length=1 payload=63
+
+      """
+    expect run_command("lookup b.dump 3 1 --first 3 --offset 17 --length 56")
+      == CommandResult { stdout }
+  })
+}
+
+test "--first still reports a truncated note that comes after all that it prints" with scenarios {
+  lookup = each_lookup()
+  with_dumps(() => {
+    expect run_command("index cut a.index").exit_code == 1
+    expect run_command("{lookup} cut 1 --first 1") == CommandResult {
+      exit_code: 1,
+      stdout: "type=1 offset=0 length=3 payload=616263\n",
+      stderr: "notes: the note at offset 36 runs past the end of the section\n",
+    }
+  })
+}
+
+test "--first gives the start of each type's lines, and ends as the lookup does without it" (
+  plan: Plan,
+  kinds: [Kind; 3],
+  count: u8,
+) with scenarios {
+  (lookup, limit) = (each_lookup(), 1 + count % 4)
+  with_dumps(() => {
+    write_file("dump", plan.section())
+    expect run_command("index dump a.index").exit_code <= 1
+    whole = kinds.map(kind => run_command("{lookup} dump {kind.note_type}"))
+    lines = whole.flat_map(one => one.stdout.lines().first_items(limit).map(line => "{line}\n"))
+    types = kinds.map(kind => "{kind.note_type}").join(" ")
+    expect run_command("{lookup} dump {types} --first {limit}")
+      == CommandResult { ..whole[0], stdout: lines.join("") }
+  })
+}
+
+test "--first refuses anything but a whole number of at least 1" with scenarios {
+  (lookup, count) = (each_lookup(), each("0", "-1", "few", "1.5"))
+  with_threes(() => {
+    result = run_command("{lookup} a.dump 7 --first {count}")
+    expect (result.exit_code, result.stdout) == (2, "")
+    expect result.stderr.contains("must be a whole number of at least 1")
+  })
+}
+
+test "only lookup takes --first, and its help says so" with scenarios {
+  command = each("index a.dump b.index", "bench .", "sample 8")
+  with_threes(() => {
+    result = run_command("{command} --first 1")
+    expect (result.exit_code, result.stdout) == (2, "")
+    expect run_command("lookup --help").stdout.contains("--first N")
+  })
+}
+
 // What another program does to a.dump.
 type Change = overwrite | overwrite_keeping_time | append | shorten | touch
 
@@ -350,7 +455,7 @@ fn Change.make(self) {
 const out_of_date = CommandResult { exit_code: 2, stderr: "notes: the index is out of date\n" }
 
 test "an index is out of date once its dump has changed, and isn't rebuilt" with scenarios {
-  (change, wanted) = (each(Change.all), each(7, 9))
+  (change, wanted) = (each(Change.all), each("7", "9", "7 --first 1"))
   with_index(() => {
     saved = read_file_bytes("a.index")
     change.make()

@@ -11,7 +11,7 @@
 pub const header_size = 8
 
 // As a limit on how many notes to look up, this leaves none out, since no section has so many.
-pub const no_limit: Size = 1 << 56
+pub const no_limit = Size.largest()
 
 // Where a note's header is, and how long its payload is.
 pub data Note { offset: Size, length: u32 }
