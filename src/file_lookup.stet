@@ -1,6 +1,7 @@
 // Looks up types in a section that's left in its file. All cores index it, in one pass and for just
 // those types. The first type's notes are printed as they're indexed, so that the reader of the
 // output needn't wait. The other types' payloads are then read back from where the index says.
+// If each type reaches a limit first, the rest of the section is read last, for a truncated note.
 import cores
 import ./dump { SectionFile, Window }
 import ./listing { Answer, lines, listing }
@@ -48,11 +49,8 @@ fn Query.answer(self, take output: Output) -> Answer {
   }
 
   index = @index_and_print_first(output)
-
-  // The regions cover the section, so the walk finds nothing after `next`.
-  prove index.truncated_at is not none or index.next >= @section.size
-
-  FileIndex { by_slot, truncated_at, output: first_printed, .. } = take index
+  has_ended = @has_ended(index)
+  FileIndex { by_slot, next, truncated_at, regions_done, output: first_printed, .. } = take index
   var printed = first_printed
   for i in 1..@types.size {
     invariant every bytes: List<u8> {
@@ -63,7 +61,11 @@ fn Query.answer(self, take output: Output) -> Answer {
     printed = print_batches(@section, @types[i], batches, printed, @sizes)
   }
 
-  Answer { output: printed, truncated_at }
+  if has_ended { return Answer { output: printed, truncated_at } }
+
+  later = @find_truncated(next, regions_done)
+  if later is some(offset) { printed.mark(offset) }
+  Answer { output: printed, truncated_at: later }
 }
 
 type FileIndex {
@@ -136,23 +138,69 @@ spec fn Query.is_right(self, indexed: Indexed, bytes: [u8]) -> Bool {
     }
 }
 
+// Each stage takes the index this many times as far. Cores wait between stages, so there are few.
+const stage_growth = 4
+
+// Indexes the section in stages, until it ends or each type has reached the limit. A stage only
+// seeks the types that haven't.
 fn Query.index_and_print_first(self, take output: Output) -> FileIndex {
   proved require output.written == []
   claim if succeeds { result.output.is_shown == output.is_shown }
-  claim if succeeds { result.regions_done == @section.size.ceil_div(@sizes.region) }
   claim if succeeds { @has_covered(result) }
   claim every bytes: List<u8> {
     if succeeds and @section.holds(bytes) { @is_indexed(result, bytes) }
   }
 
+  var index = @new_index(output)
+  while not @has_ended(index) {
+    sought = @types_under_limit(index)
+    if sought.is_empty() { break }
+
+    end = if @limit == no_limit {
+      @region_count()
+    } else {
+      min(max(@sizes.first_stage, stage_growth * index.regions_done), @region_count())
+    }
+
+    index = Query { ..self, wanted: @wanted.narrowed(sought) }.add_regions(index, end)
+  }
+
+  index
+}
+
+fn Query.new_index(self, take output: Output) -> FileIndex {
+  FileIndex {
+    by_slot: List.filled(@wanted.slots.size, Batches { notes_left: @limit }),
+    output,
+    lines_left: @limit,
+  }
+}
+
+fn Query.region_count(self) -> Size { @section.size.ceil_div(@sizes.region) }
+
+fn Query.has_ended(self, index: FileIndex) -> Bool {
+  index.truncated_at is not none or index.regions_done >= @region_count()
+}
+
+fn Query.types_under_limit(self, index: FileIndex) -> List<u32> {
+  var types = @types[1..].filter(later => index.by_slot[@wanted.slots[later]].notes_left > 0)
+  if index.lines_left > 0 { types.push(@types[0]) }
+  types
+}
+
+// Reads the regions that are left for no type at all, since any of them may hold a truncated note.
+fn Query.find_truncated(self, next: Size, regions_done: Size) -> Size? {
+  nothing = Query { ..self, wanted: @wanted.narrowed([]), limit: 0 }
+  start = FileIndex { ..nothing.new_index(Output.hidden()), next, regions_done }
+  nothing.add_regions(start, @region_count()).truncated_at
+}
+
+// Adds the regions from the first that isn't done, up to the one before `end`.
+fn Query.add_regions(self, take start: FileIndex, end: Size) -> FileIndex {
   cores.fold(
-    List.filled_by(@section.size.ceil_div(@sizes.region), job => job),
+    List.filled_by(end - start.regions_done, i => start.regions_done + i),
     :in_order,
-    FileIndex {
-      by_slot: List.filled(@wanted.slots.size, Batches { notes_left: @limit }),
-      output,
-      lines_left: @limit,
-    },
+    start,
     job => @index_from_guess(job),
     (edit index, take guessed) => @add_region(edit index, guessed),
   )

@@ -22,11 +22,17 @@ fn walk_listing(bytes: [u8], types: [u32]) -> Text {
   types.map(wanted => plain_listing(bytes, wanted, walk(bytes, wanted).notes)).join("")
 }
 
-data TinySizes { region: u8, piece: u8, lead_in: u8, batch: u8 }
+data TinySizes { region: u8, piece: u8, lead_in: u8, batch: u8, first_stage: u8 }
 
 fn TinySizes.sizes(self) -> Sizes {
   region = 4 + Int(@region)
-  Sizes { region, piece: 8 + @piece % 64, lead_in: @lead_in % 64, batch: region - @batch % region }
+  Sizes {
+    region,
+    piece: 8 + @piece % 64,
+    lead_in: @lead_in % 64,
+    batch: region - @batch % region,
+    first_stage: 1 + @first_stage % 3,
+  }
 }
 
 test "it prints what the walk finds" (plan: Plan, kinds: [Kind; 3], tiny: TinySizes) {
@@ -90,6 +96,23 @@ test "so it does in whatever order the cores run" {
   expect Stdout.out == walk_listing(bytes, [1, 2, 1]).bytes
 }
 
+test "so it does with a limit, which is reached in one stage or another" {
+  bytes = List.filled_by(30, i => note(u32(i % 3), "x".repeat(i))).flatten() + header(1, 9)
+  (section, limit) = (in_file(bytes), each(1, 4, 9))
+  answer =
+    simulate(only: [], () => print_notes(section, [1, 2, 1], Output.stdout(), small_sizes, limit))
+  expect answer.truncated_at == bytes.size - 8
+  expect Stdout.out == first_listing(bytes, [1, 2, 1], limit).bytes
+}
+
+test "with a limit, every line is printed before the rest of the section is read" {
+  bytes = note(1, "a") + note(2, "b") + note(1, "c").repeat(100)
+  section = in_file(bytes)
+  Fs.failing_calls = [10]
+  expect print_notes(section, [1, 2], Output.stdout(), small_sizes, 1) fails dump.Unreadable(_)
+  expect Stdout.out == first_listing(bytes, [1, 2], 1).bytes
+}
+
 test "a lookup fails if any one of its reads does, and has printed nothing wrong" {
   bytes = note(1, "a") + note(2, "b".repeat(70)) + note(1, "c") + note(2, "")
   section = in_file(bytes)
@@ -138,16 +161,22 @@ Meddler is Stdout {
 }
 
 // Returns what was printed, and the truncated note.
-fn meddled_lookup(bytes: [u8], types: [u32], sizes: Sizes, change: Change) -> (Text, Size?) {
+fn meddled_lookup(
+  bytes: [u8],
+  types: [u32],
+  sizes: Sizes,
+  change: Change,
+  limit: Size = no_limit,
+) -> (Text, Size?) {
   section = in_file(bytes)
   _ = tasks.sleep(1s)  // The change gets a later time.
   with Stdout = (Meddler { change, dump: io.open_to_write("dump") }) {
-    truncated_at = print_notes(section, types, Output.stdout(), sizes).truncated_at
+    truncated_at = print_notes(section, types, Output.stdout(), sizes, limit).truncated_at
     (Stdout.out.utf8_lossy(), truncated_at)
   }
 }
 
-const small_sizes = Sizes { region: 64, piece: 32, lead_in: 16, batch: 64 }
+const small_sizes = Sizes { region: 64, piece: 32, lead_in: 16, batch: 64, first_stage: 1 }
 
 test "a dump that's overwritten by a larger one during a lookup is refused" {
   bytes = note(1, "old!").repeat(1000)
@@ -178,6 +207,15 @@ test "so is one that's overwritten by a dump of the same size and time" {
   })
 }
 
+test "a second reading tells if just a truncated note beyond the limit has changed" {
+  start = note(1, "a") + note(2, "").repeat(30)
+  section = in_file(start + header(2, 1))
+  query = Query { section, types: [1], wanted: Wanted([1]), limit: 1, sizes: small_sizes }
+  before = query.answer(Output.hidden())
+  io.open_to_write("dump").write_at(0, dump_around(start + header(2, 0)))
+  expect query.answer(Output.hidden()).output.checksum != before.output.checksum
+}
+
 test "a dump that's added to is read up to the size that it had" (
   plan: Plan,
   kinds: [Kind; 3],
@@ -197,13 +235,13 @@ test "a dump that's overwritten never gives an answer that's right for neither v
   tiny: TinySizes,
   writes_before: u8,
 ) {
-  (grows, keeps_time) = (each(true, false), each(true, false))
+  (grows, keeps_time, limit) = (each(true, false), each(true, false), each(no_limit, 1))
   bytes = note(1, "a") + plan.section() + note(1, "b")
   var new_section = copy bytes
   for (at, byte) in damage { new_section[Int(at) % bytes.size] = byte }
 
   change = Change { writes_before: writes_before % 4, new_section, grows, keeps_time }
-  answer = meddled_lookup(bytes, [1, 0, 1], tiny.sizes(), change) catch dump.Unreadable(e) {
+  answer = meddled_lookup(bytes, [1, 0, 1], tiny.sizes(), change, limit) catch dump.Unreadable(e) {
     expect e is :io(io.Error { reason: :changed, .. })
 
     // One that's left as it was is only refused if it has a new time and the same size.
@@ -212,6 +250,6 @@ test "a dump that's overwritten never gives an answer that's right for neither v
   }
 
   expect [bytes, new_section].any(version => {
-    answer == (walk_listing(version, [1, 0, 1]), walk(version, 0).truncated_at)
+    answer == (first_listing(version, [1, 0, 1], limit), walk(version, 0).truncated_at)
   })
 }

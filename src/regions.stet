@@ -12,21 +12,23 @@ pub data Sizes {
   batch: Size = 96 << 10,   // About how much payload one job prints.
   // How many notes, not bytes, are taken from a saved index at a time.
   saved_notes: Size = 1 << 18,
-} where 0 < batch <= region, piece >= header_size, saved_notes > 0
+  // How many regions a lookup with a limit indexes before it first asks whether it has enough.
+  first_stage: Size = 8,
+} where 0 < batch <= region, piece >= header_size, saved_notes > 0, first_stage > 0
 
 // The types that were asked for. Each has a slot, which is its position among them.
 pub type Wanted {
   pub readonly slots: Map<u32, Size>,
   low_bytes: [Bool; 256],  // This rules out most other types, faster than the map does.
 }
-  claim every note_type, slot in @slots { slot < @slots.size and @low_bytes[note_type % 256] }
+  claim every _, slot in @slots { slot < @slots.size }
   // No two types share a slot.
   claim every a: u32, b: u32 {
     if @slots.has(a) and @slots.get(a) == @slots.get(b) { a == b }
   }
 
 pub fn Wanted.new(types: [u32]) -> Wanted {
-  claim every note_type in types { result.slots.has(note_type) }
+  claim every note_type in types { result.slots.has(note_type) and result.seeks(note_type) }
 
   var wanted = Wanted { slots: Map(), low_bytes: [false; 256] }
   for note_type in types {
@@ -36,6 +38,19 @@ pub fn Wanted.new(types: [u32]) -> Wanted {
 
   wanted
 }
+
+// Keeps every slot, but may leave it empty unless its type is one of these.
+pub fn Wanted.narrowed(self, types: [u32]) -> Wanted {
+  claim identical(result.slots, @slots)
+  claim every note_type in types { result.seeks(note_type) }
+
+  var low_bytes = [false; 256]
+  for note_type in types { low_bytes[note_type % 256] = true }
+  Wanted { slots: @slots, low_bytes }
+}
+
+// Whether this type's slot gets its notes, if it has one.
+pub spec fn Wanted.seeks(self, note_type: u32) -> Bool { @low_bytes[note_type % 256] }
 
 // The notes of the wanted types among those that start in one part of the section.
 pub data Region {
@@ -61,7 +76,7 @@ pub spec fn Region.is_right(self, bytes: [u8], wanted: Wanted) -> Bool {
   @ends_right(bytes)
     and @by_slot.size == wanted.slots.size
     and every note_type, slot in wanted.slots {
-      are_between(bytes, @first, @next, note_type, @by_slot[slot])
+      if wanted.seeks(note_type) { are_between(bytes, @first, @next, note_type, @by_slot[slot]) }
     }
 }
 

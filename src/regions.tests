@@ -24,6 +24,13 @@ test "a region has the wanted notes that start in it, and says where the next on
   }
 }
 
+test "a type that's no longer sought keeps its slot, and gets no notes" {
+  wanted = Wanted([1, 2]).narrowed([2])
+  var window = Window(0), region = Region(wanted, 0)
+  region.add_next_piece(in_file(note(1, "") + note(2, "")), edit window, wanted, 16, Sizes {})
+  expect region == Region { first: 0, next: 16, by_slot: [[], [Note { offset: 8, length: 0 }]] }
+}
+
 test "a region stops at a truncated note" {
   bytes = note(1, "") + each(header(1, 1), header(2, 0xffff_ffff), copy header(1, 0)[..7])
   expect region_of(bytes, [1], 0, bytes.size)

@@ -26,13 +26,15 @@ spec fn has_crossed(
 ) -> Bool {
   first_truncated(bytes, start + from) == first_truncated(bytes, start + to)
     and every note_type, _ in wanted.slots {
-      are_between(
-        bytes,
-        start + from,
-        start + to,
-        note_type,
-        notes_at(piece, start, listed, note_type),
-      )
+      if wanted.seeks(note_type) {
+        are_between(
+          bytes,
+          start + from,
+          start + to,
+          note_type,
+          notes_at(piece, start, listed, note_type),
+        )
+      }
     }
 }
 
