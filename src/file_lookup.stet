@@ -82,15 +82,28 @@ spec fn Query.is_indexed(self, index: FileIndex, bytes: [u8]) -> Bool {
   first_truncated(bytes, 0) == first_truncated(bytes, index.next)
     and (index.truncated_at is none
       or (index.truncated_at == index.next and index.truncated_at == first_truncated(bytes, 0)))
-    and lines(bytes, @types[0], first_notes(bytes, 0, @types[0], @limit))
-      == index.output.written
-        + lines(bytes, @types[0], first_notes(bytes, index.next, @types[0], index.lines_left))
+    and @has_listed(bytes, index.next, index.lines_left, index.output.written)
     and index.by_slot.size == @wanted.slots.size
     and every note_type, slot in @wanted.slots {
       if @types[1..].has(note_type) {
-        first_notes(bytes, 0, note_type, @limit)
-          == notes_in(index.by_slot[slot].batches)
-            + first_notes(bytes, index.next, note_type, index.by_slot[slot].notes_left)
+        index.by_slot[slot].has_all_before(bytes, index.next, note_type, @limit)
+      }
+    }
+}
+
+// Whether the text has the first type's lines, but for the next `left` of them from `next` on.
+spec fn Query.has_listed(self, bytes: [u8], next: Int, left: Size, text: [u8]) -> Bool {
+  lines(bytes, @types[0], first_notes(bytes, 0, @types[0], @limit))
+    == text + lines(bytes, @types[0], first_notes(bytes, next, @types[0], left))
+}
+
+// Whether it seeks each type that hasn't reached the limit.
+spec fn Query.seeks_enough(self, index: FileIndex) -> Bool {
+  (index.lines_left == 0 or @wanted.seeks(@types[0]))
+    and index.by_slot.size == @wanted.slots.size
+    and every note_type, slot in @wanted.slots {
+      if @types[1..].has(note_type) {
+        index.by_slot[slot].notes_left == 0 or @wanted.seeks(note_type)
       }
     }
 }
@@ -103,6 +116,25 @@ type Batches {
 }
 
 spec fn notes_in(batches: [PackedNotes]) -> [Note] { batches.flat_map(batch => batch.notes) }
+
+spec fn Batches.has_all_before(self, bytes: [u8], next: Int, note_type: u32, limit: Size) -> Bool {
+  first_notes(bytes, 0, note_type, limit)
+    == notes_in(@batches) + first_notes(bytes, next, note_type, @notes_left)
+}
+
+// A type's first notes from `first` on are those before `next`, and then as many more as fit.
+proof fn split_first(
+  bytes: [u8],
+  first: Int,
+  next: Int,
+  note_type: u32,
+  found: [Note],
+  left: Size,
+) {
+  require left == 0 or are_between(bytes, first, next, note_type, found)
+  claim first_notes(bytes, first, note_type, left)
+    == found.first_items(left) + first_notes(bytes, next, note_type, left - min(found.size, left))
+}
 
 // Printing a note's heading is about as much work as this many bytes of payload.
 const heading_weight = 64
@@ -128,11 +160,12 @@ data Indexed { region: Region, listed: List<Note>, printout: Printout }
 spec fn Query.is_right(self, indexed: Indexed, bytes: [u8]) -> Bool {
   region = indexed.region
   region.ends_right(bytes)
-    and are_between(bytes, region.first, region.next, @types[0], indexed.listed)
+    and (not @wanted.seeks(@types[0])
+      or are_between(bytes, region.first, region.next, @types[0], indexed.listed))
     and indexed.printout.in_full(bytes) == lines(bytes, @types[0], indexed.listed)
     and region.by_slot.size == @wanted.slots.size
     and every note_type, slot in @wanted.slots {
-      if @types[1..].has(note_type) {
+      if @types[1..].has(note_type) and @wanted.seeks(note_type) {
         are_between(bytes, region.first, region.next, note_type, region.by_slot[slot])
       }
     }
@@ -147,12 +180,18 @@ fn Query.index_and_print_first(self, take output: Output) -> FileIndex {
   proved require output.written == []
   claim if succeeds { result.output.is_shown == output.is_shown }
   claim if succeeds { @has_covered(result) }
+  claim if succeeds { @has_ended(result) or @has_reached_limit(result) }
   claim every bytes: List<u8> {
     if succeeds and @section.holds(bytes) { @is_indexed(result, bytes) }
   }
 
   var index = @new_index(output)
   while not @has_ended(index) {
+    invariant index.output.is_shown == old output.is_shown and @has_covered(index)
+    invariant every bytes: List<u8> {
+      if @section.holds(bytes) { @is_indexed(index, bytes) }
+    }
+
     sought = @types_under_limit(index)
     if sought.is_empty() { break }
 
@@ -182,7 +221,22 @@ fn Query.has_ended(self, index: FileIndex) -> Bool {
   index.truncated_at is not none or index.regions_done >= @region_count()
 }
 
+spec fn Query.has_reached_limit(self, index: FileIndex) -> Bool {
+  index.lines_left == 0 and every note_type, slot in @wanted.slots {
+    if @types[1..].has(note_type) and slot < index.by_slot.size {
+      index.by_slot[slot].notes_left == 0
+    }
+  }
+}
+
 fn Query.types_under_limit(self, index: FileIndex) -> List<u32> {
+  claim index.lines_left == 0 or result.has(@types[0])
+  claim every note_type, slot in @wanted.slots {
+    if @types[1..].has(note_type) and slot < index.by_slot.size {
+      index.by_slot[slot].notes_left == 0 or result.has(note_type)
+    }
+  }
+
   var types = @types[1..].filter(later => index.by_slot[@wanted.slots[later]].notes_left > 0)
   if index.lines_left > 0 { types.push(@types[0]) }
   types
@@ -190,6 +244,15 @@ fn Query.types_under_limit(self, index: FileIndex) -> List<u32> {
 
 // Reads the regions that are left for no type at all, since any of them may hold a truncated note.
 fn Query.find_truncated(self, next: Size, regions_done: Size) -> Size? {
+  proved require next >= min(regions_done * @sizes.region, @section.size)
+  claim every bytes: List<u8> {
+    if succeeds
+        and @section.holds(bytes)
+        and first_truncated(bytes, next) == first_truncated(bytes, 0) {
+      result == first_truncated(bytes, 0)
+    }
+  }
+
   nothing = Query { ..self, wanted: @wanted.narrowed([]), limit: 0 }
   start = FileIndex { ..nothing.new_index(Output.hidden()), next, regions_done }
   nothing.add_regions(start, @region_count()).truncated_at
@@ -197,6 +260,15 @@ fn Query.find_truncated(self, next: Size, regions_done: Size) -> Size? {
 
 // Adds the regions from the first that isn't done, up to the one before `end`.
 fn Query.add_regions(self, take start: FileIndex, end: Size) -> FileIndex {
+  proved require @has_covered(start)
+  claim if succeeds { result.output.is_shown == start.output.is_shown }
+  claim if succeeds { result.regions_done == end and @has_covered(result) }
+  claim every bytes: List<u8> {
+    if succeeds and @section.holds(bytes) and @is_indexed(start, bytes) and @seeks_enough(start) {
+      @is_indexed(result, bytes) and @seeks_enough(result)
+    }
+  }
+
   cores.fold(
     List.filled_by(end - start.regions_done, i => start.regions_done + i),
     :in_order,
@@ -223,8 +295,9 @@ fn Query.add_region(self, edit index: FileIndex, guessed: Indexed?) {
     if succeeds
         and @section.holds(bytes)
         and @is_indexed(old index, bytes)
+        and @seeks_enough(old index)
         and (guessed is not some(indexed) or @is_right(indexed, bytes)) {
-      @is_indexed(index, bytes)
+      @is_indexed(index, bytes) and @seeks_enough(index)
     }
   }
 
@@ -309,9 +382,25 @@ fn Query.accept(self, edit index: FileIndex, indexed: Indexed) {
     if succeeds
         and @section.holds(bytes)
         and @is_indexed(old index, bytes)
+        and @seeks_enough(old index)
         and @is_right(indexed, bytes) {
-      @is_indexed(index, bytes)
+      @is_indexed(index, bytes) and @seeks_enough(index)
     }
+  }
+
+  spec left = index.lines_left
+  prove every bytes: List<u8> {
+    if @seeks_enough(index) and @is_right(indexed, bytes) {
+      first_notes(bytes, index.next, @types[0], left)
+        == indexed.listed.first_items(left) + first_notes(
+          bytes,
+          indexed.region.next,
+          @types[0],
+          left - min(indexed.listed.size, left),
+        )
+    }
+  } by {
+    split_first(bytes, index.next, indexed.region.next, @types[0], indexed.listed, left)
   }
 
   @print_listed(indexed, index.lines_left, edit index.output)
@@ -324,6 +413,14 @@ fn Query.accept(self, edit index: FileIndex, indexed: Indexed) {
 
 // Prints up to `limit` of a region's lines.
 fn Query.print_listed(self, indexed: Indexed, limit: Size, edit output: Output) {
+  claim if succeeds { output.is_shown == old output.is_shown }
+  claim every bytes: List<u8> {
+    if succeeds and @section.holds(bytes) and @is_right(indexed, bytes) {
+      output.written
+        == old output.written + lines(bytes, @types[0], indexed.listed.first_items(limit))
+    }
+  }
+
   if indexed.listed.size <= limit { return indexed.printout.print(@section, edit output) }
 
   var window = Window(0), printout = Printout { note_type: @types[0] }

@@ -164,6 +164,7 @@ pub spec fn first_truncated(section: [u8], offset: Int) -> Int? {
 pub spec fn notes_of_type(section: [u8], offset: Int, wanted: u32) -> [Note] {
   decreases section.size - offset
   claim every note in result { note.offset + 8 + note.length <= section.size }
+  claim result.size == 0 or (offset >= 0 and result.size <= section.size - offset)
 
   if not is_whole(section, offset) { return [] }
   later = notes_of_type(section, next_offset(section, offset), wanted)
@@ -173,5 +174,10 @@ pub spec fn notes_of_type(section: [u8], offset: Int, wanted: u32) -> [Note] {
 
 // The first `limit` of those, or all of them if there are fewer.
 pub spec fn first_notes(section: [u8], offset: Int, wanted: u32, limit: Size) -> [Note] {
+  // `no_limit` leaves none out.
+  claim if limit == no_limit and section.size <= Size.largest() {
+    result == notes_of_type(section, offset, wanted)
+  }
+
   notes_of_type(section, offset, wanted).first_items(limit)
 }
