@@ -115,6 +115,7 @@ fn print_long(section: SectionFile, note_type: u32, note: Note, edit output: Out
         codec.hex_of(bytes[start..end]) == codec.hex_of(bytes[start..at]) + codec.hex_of(piece)
       }
     } by {
+      // The payload so far is what came before, and then this piece.
       prove bytes[start..end] == bytes[start..at] + piece
       hex_joins(bytes[start..at], piece)
     }
