@@ -38,4 +38,8 @@ for type in 0 64 1; do
   time_lookups $type --index "$index"
 done
 
+time_lookups 1 2 33
+time_lookups 1 2 33 --first 2
+time_lookups 1 --first 1 --index "$index"
+
 env time -f 'bench: %e s, %M KiB' "$program" bench "$dumps"

@@ -14,7 +14,7 @@ printf '\2\0\0\0\3\0\0\0hi' >> dumps/huge
 type=2 notes=1 bytes=2' ]
 grep -q 'offset 4294967316 runs past the end' err
 
-for option in '' --walk '--index dumps/huge.index'; do
+for option in '' --walk '--index dumps/huge.index' '--first 1'; do
   code=0
   "$PROGRAM" lookup $option dumps/huge 2 > out 2> err || code=$?
   [ "$code" = 1 ]
