@@ -7,6 +7,7 @@ Looks up notes by type in the notes section of a crash dump, from an index that 
     mkdir -p tmp/dumps
     for size in 4K 1M 64M; do tmp/notes sample $size > tmp/dumps/$size.dump; done
     tmp/notes lookup tmp/dumps/4K.dump 27 0x0d
+    tmp/notes lookup tmp/dumps/64M.dump 1 2 33 --first 2
     tmp/notes index tmp/dumps/64M.dump tmp/dumps/64M.index
     tmp/notes lookup tmp/dumps/64M.dump 64 --index tmp/dumps/64M.index
     tmp/notes bench tmp/dumps
@@ -16,6 +17,8 @@ A section is a run of notes. Each has a 32-bit type, a 32-bit length, both littl
 
 ## Commands
 **`notes lookup DUMP TYPES...`** prints the notes of each type in the section's order, with their payloads in hex, as in `type=1 offset=0 length=3 payload=616263`. It stops at the first note that runs past the end of the section, and gives that note's offset on standard error. With `--walk`, it walks the section for each type and builds no index.
+
+**`--first N`** prints only the first N notes of each type, or all of them if there are fewer. N is a whole number of at least 1, and counts for each type by itself. It goes with every other option of `lookup`, and with a pipe. A truncated note is still reported, with exit code 1, even if it comes after all the notes that were printed. So without `--index`, the lookup still reads on to the end of the section.
 
 If there's no `--length` or `--index`, and the dump has grown past what was read by the time that the lookup ends, it says so on standard error, before any line about a truncated note:
 
@@ -68,6 +71,8 @@ Two things can be missed, and may then give a wrong answer with exit code 0 or 1
 ## Time and memory
 Without `--index`, `lookup` leaves a section of over 4 MiB in its file. All cores index it in one pass, for just the types that you asked for, at about 4 bytes a note. The first type's notes are printed during that pass, and the others' payloads are then read back, so put the commonest type first. That index isn't saved. If the dump grows meanwhile, or is renamed or otherwise touched, the lookup is done a second time without printing, to see that the answer still stands.
 
+With `--first`, that pass goes in stages, and stops collecting a type that has its N. Once they all have, their lines are printed, and the rest of the section is only searched for a truncated note. `--walk` stops each type's walk at its Nth note, and then walks the rest once. But it reads the whole section before it prints, as does a lookup from a pipe.
+
 `bench`, `--walk`, a smaller section and a dump that comes through a pipe hold the section in memory, one dump at a time. The index there has every type. It adds about 4 bytes for each note and 80 for each different type, so a section in which every note has its own type can need 11 times its size. `--walk` needs no index. Each note that a lookup finds there takes another 16 bytes, or 32 in `bench`, so a dump full of zeros can need nearly 5 times its size.
 
 `slow/load.sh PROGRAM FOLDER` times the commands on samples. On four cores, with the dumps in the page cache:
@@ -75,6 +80,7 @@ Without `--index`, `lookup` leaves a section of over 4 MiB in its file. All core
 | | Time | Memory |
 |-|-|-|
 | `lookup` of five types in 4 GiB, with 31 million notes, printing 1 GB to a pipe | 0.6 s | 20 MiB |
+| `lookup` of types 1, 2 and 33 there, with `--first 2` | 0.2 s, with the lines printed in 3 ms | 5 MiB |
 | `bench` of five dumps from 4 KiB to 4 GiB | 14 to 17 s | 4.2 GiB |
 
 ### With a saved index
@@ -86,18 +92,20 @@ A saved index is a list of the notes, sorted by type, in pages of 4 KiB that eac
 | The rarest, with 7,744 notes | 0.20 s | 5 ms | 1.6 s | 0.1 s |
 | The commonest, with 2.3 million | 0.33 s | 0.36 s | 1.5 s | 1.6 s |
 
+With `--index` and `--first 1`, the commonest type takes 3 ms from the page cache, since the index knows where the truncated note is.
+
 Saving that index takes 3.4 s from the page cache and 4.2 s from the disk, on one core. It's 137 MiB, or a thirtieth of the dump. A sample of 2 KiB or more has an index of under a tenth of its size, and a smaller one's can be more, as the header takes about 90 bytes. From the disk, a type that's in most parts of the dump gains little, since the system reads ahead.
 
 Neither command holds the section, or all its notes, in memory. `index` sorts a million notes at a time into a nameless file in INDEX's folder, and so needs room there for about twice the index. It took under 40 MiB on the sample, on 4 GiB of zeros (537 million notes, 16 s) and on 1 GiB in which every note has its own type (26 s). A lookup took under 30 MiB.
 
 ## What's proved
 **Every `lookup` without `--index`,** by the walk, by the index in memory or by the index in a large file, for any section and any types. If it exits with 0 or 1:
-- It has printed exactly the notes of each type that come before the first truncated note, in order, each with its own payload. So the index prints what the walk does.
-- It exits with 1 just if there's a truncated note, and the offset that it reports is that note's.
+- It has printed exactly the notes of each type that come before the first truncated note, in order, each with its own payload. With `--first N`, it has printed exactly the first N of those for each type, or all if there are fewer. So the index prints what the walk does.
+- It exits with 1 just if there's a truncated note, and the offset that it reports is that note's, with or without `--first`.
 - No payload extends beyond the section, or overlaps another. A section that's left in its file is never read beyond its ends.
 - After printing, it has checked whether the dump grew. It says so just if that check found it had, and before it reports a truncated note. The check itself, and its count of bytes, are only tested.
 
-**A saved index** is proved in parts. That a lookup from it gives just the walk's answer is only tested, as below. So are taking a dump's stamp, which is its device, inode, size and two times, and the check that it's unchanged.
+**A saved index** is proved in parts. That a lookup from it gives just the walk's answer, with or without `--first`, is only tested, as below. So are taking a dump's stamp, which is its device, inode, size and two times, and the check that it's unchanged.
 - `index` reads just the walk's notes of every type from the section, in order, and finds the same truncated note.
 - It only saves under a name that ends in `.index`, and doesn't finish the save unless a check that the dump is unchanged has passed after all of it was read. It lists nothing unless the save succeeded.
 - No other command writes to a file.
@@ -123,6 +131,7 @@ Neither command holds the section, or all its notes, in memory. `index` sorts a 
 
 ## What's only tested
 - **That a saved index gives the walk's answer.** Sorting the notes, writing them, searching for them and the totals that `index` lists are compared with the walk, or with known notes, on generated sections with tiny pages and in the built program. Indexes are cut short at every byte, have each bit flipped, and are mixed with another dump's. The dump is changed before each file operation of both commands.
+- **That `--first` saves work.** The tests check that a walk stops at the Nth note, that a large dump's lines come before the rest of it is read, and that little of a saved index is read. Its times were only measured.
 - **That INDEX is the old index or the whole new one, and that the dump is never replaced.** The tests try a kill, a power cut and a failing disk at each file operation, and make INDEX a link to the dump before each. They also run `index` during a lookup, and during another `index`.
 - **Noticing that a dump has changed,** without a saved index. That goes by its size and its times of modification and of change, and then by reading it again. The tests overwrite dumps and add to them in the middle of a lookup, and check that one is refused if it keeps changing while it's read whole into memory. A change that moves none of the three is missed, as when a program writes through a memory mapping that it was already using. A write that's already under way when the reading starts can be missed too, since it may have moved the times before then. In either case the answer may mix two versions of the dump, with exit code 0 or 1 and no warning.
 - **Noticing that a dump has grown.** The tests add to a dump, overwrite it with a larger one, and rename and replace it, before each file operation of a lookup and while its output is held up.
