@@ -103,13 +103,14 @@ Neither command holds the section, or all its notes, in memory. `index` sorts a 
 - It has printed exactly the notes of each type that come before the first truncated note, in order, each with its own payload. With `--first N`, it has printed exactly the first N of those for each type, or all if there are fewer. So the index prints what the walk does.
 - It exits with 1 just if there's a truncated note, and the offset that it reports is that note's, with or without `--first`.
 - No payload extends beyond the section, or overlaps another. A section that's left in its file is never read beyond its ends.
-- After printing, it has checked whether the dump grew. It says so just if that check found it had, and before it reports a truncated note. The check itself, and its count of bytes, are only tested.
+- If its last check finds that the dump grew, it says so, before it reports a truncated note. It never says so otherwise. That the check notices growth, and counts the bytes rightly, is only tested.
 
-**A saved index** is proved in parts. That a lookup from it gives just the walk's answer, with or without `--first`, is only tested, as below. So are taking a dump's stamp, which is its device, inode, size and two times, and the check that it's unchanged.
-- `index` reads just the walk's notes of every type from the section, in order, and finds the same truncated note.
-- It only saves under a name that ends in `.index`, and doesn't finish the save unless a check that the dump is unchanged has passed after all of it was read. It lists nothing unless the save succeeded.
+**A saved index** is proved in parts. That a lookup from it gives just the walk's answer, with or without `--first`, is only tested, as below. The program tells that a dump has changed by its stamp: its device, inode, size and two times. The checks of that stamp below are proved to be made, but that they notice a change is only tested.
+- `index` reads just the walk's notes of every type from the section, in order, and finds the same truncated note. Saving and reporting what it found are only tested.
+- It only saves to an INDEX whose name ends in `.index`. But if that's a symbolic link, the file that it leads to is replaced whatever its name, even if it's another dump.
+- It only lists the types, or exits with 0 or 1, if the index was saved and the dump's stamp was unchanged after the section had been read.
 - No other command writes to a file.
-- A lookup only prints if the stamp that it took of the dump is the one in the index. It only exits with 0 or 1 if a check that the dump is unchanged passed after the last note. It exits with 1 just if the index has a truncated note, and reports that offset.
+- A lookup only prints if the dump's stamp is the one in the index, and only exits with 0 or 1 if it's still so after the last note. It exits with 1 just if the index records a truncated note, and reports that offset.
 - A page of the index is only decoded if its checksum matches.
 - Whatever the index holds, no payload extends beyond the section that it names.
 
@@ -121,12 +122,13 @@ Neither command holds the section, or all its notes, in memory. `index` sorts a 
 - After one warm-up round, both lookups are timed on all the types that the summary lists.
 - The summary has as many rounds of one lookup as of the other.
 - Each throughput is worked out from just the bytes before the first truncated note, or from the whole section if there's none. Dividing them by the time is only tested.
-- If the timing library can't tell the two times apart, the summary says so and gives no speedup. Nor is one claimed for a difference of 5% or less, or if the walk is too quick for the clock. If only the index is, the most that's claimed is `at least` some figure.
+- If the timing library can't tell the two times apart, the summary says so and gives no speedup. Nor is one claimed for a difference of 5% or less, or if the walk is too quick for the clock.
+- If the index is too quick for the clock, it isn't judged to have an exact speedup. Printing the judgment as `faster`, `slower` or `at least` some figure is only tested.
 
 ### Where the proofs stop
-- They start from the section. For one that's left in its file, they hold if every read gives that section's bytes, so they say nothing of a dump that's overwritten meanwhile.
-- They say what a lookup prints if it finishes. That a lookup in a large file does finish, and doesn't crash or refuse a good dump, is only tested.
-- The prover can't follow what several cores print. It's proved that all of a lookup's lines go through one value that can't be copied, that each write to it prints just what it's given, and that those writes add up to the right lines.
+- They start from the section's bytes. Finding the section in the dump, and reading it into memory from a file or a pipe, are only tested. The proofs say nothing of a dump that's overwritten while it's read.
+- They say what a command has done if it finishes. That `lookup`, `index` and `bench` do finish, and don't crash or refuse a good dump, is only tested, for small dumps as well as large ones.
+- The prover can't follow what several cores print. So it's proved that a lookup has just one writer, which the cores hand on in turn, that this prints just what it's given, and that it's given the right lines.
 - They take it from Stet's libraries that the cores' results are added up in order, that the warm-up round isn't counted, and that a lookup that runs out of time has the first rounds. All three are tested.
 
 ## What's only tested
